@@ -1,0 +1,1 @@
+# The arithmetic uses only Python's standard library.

@@ -1,0 +1,239 @@
+"""The Python side of arithmetic.stet. It uses only fractions and whole numbers, never a float.
+
+In here, a value is either a Fraction or a Surd.
+"""
+from fractions import Fraction
+from math import gcd, isqrt, lcm
+from typing import NamedTuple
+
+from stet import Bounds, Number, Term, TooMuchWork
+
+# What one call may spend, which is a few seconds' worth. An operation on small fractions costs 1.
+WORK_LIMIT = 2_000_000
+
+ZERO = Fraction(0)
+HALF = Fraction(1, 2)
+MINUS_ONE = Fraction(-1)
+
+
+class Surd(NamedTuple):
+    """plain + times * root. Both parts use only earlier roots, and `times` isn't zero."""
+
+    root: int
+    plain: "Fraction | Surd"
+    times: "Fraction | Surd"
+
+
+def surd(root, plain, times):
+    return Surd(root, plain, times) if times else plain
+
+
+def last_root(x):
+    return x.root if isinstance(x, Surd) else -1
+
+
+def split(x, root):
+    """Returns x's plain part and its multiple of `root`. x may use no later root."""
+    return (x.plain, x.times) if last_root(x) == root else (x, ZERO)
+
+
+def size_in_bits(fraction):
+    return fraction.numerator.bit_length() + fraction.denominator.bit_length()
+
+
+def from_terms(terms):
+    if not terms:
+        return ZERO
+    root = max(max(roots, default=-1) for roots, _ in terms)
+    if root < 0:
+        return terms[0][1]
+    plain = [(roots, fraction) for roots, fraction in terms if root not in roots]
+    times = [(roots[:-1], fraction) for roots, fraction in terms if root in roots]
+    return Surd(root, from_terms(plain), from_terms(times))
+
+
+def to_terms(x):
+    if isinstance(x, Surd):
+        times = [([*roots, x.root], fraction) for roots, fraction in to_terms(x.times)]
+        return to_terms(x.plain) + times
+    return [([], x)] if x else []
+
+
+def decode(number):
+    return from_terms([(t.roots, Fraction(t.numerator, t.denominator)) for t in number.terms])
+
+
+def encode(x):
+    return Number([Term(f.numerator, f.denominator, roots) for roots, f in to_terms(x)])
+
+
+class Calculation:
+    """One call's arithmetic, and the work that it has left."""
+
+    def __init__(self, radicands=()):
+        self.radicands = [decode(radicand) for radicand in radicands]
+        self.work_left = WORK_LIMIT
+
+    def spend(self, bits):
+        """Pays for one operation on numbers of this size, before it's done."""
+        self.work_left -= 1 + (bits >> 10) ** 2
+        if self.work_left < 0:
+            raise TooMuchWork()
+
+    def add(self, x, y):
+        if not x or not y:
+            return x or y
+        root = max(last_root(x), last_root(y))
+        if root < 0:
+            self.spend(size_in_bits(x) + size_in_bits(y))
+            return x + y
+        (a, b), (c, d) = split(x, root), split(y, root)
+        return surd(root, self.add(a, c), self.add(b, d))
+
+    def scale(self, x, fraction):
+        """Multiplies by a fraction that isn't zero."""
+        if isinstance(x, Surd):
+            return Surd(x.root, self.scale(x.plain, fraction), self.scale(x.times, fraction))
+        return self.multiply(x, fraction)
+
+    def subtract(self, x, y):
+        return self.add(x, self.scale(y, MINUS_ONE))
+
+    def multiply(self, x, y):
+        if not x or not y:
+            return ZERO
+        root = max(last_root(x), last_root(y))
+        if root < 0:
+            self.spend(size_in_bits(x) + size_in_bits(y))
+            return x * y
+        (a, b), (c, d) = split(x, root), split(y, root)
+        squared = self.multiply(self.multiply(b, d), self.radicands[root])
+        plain = self.add(self.multiply(a, c), squared)
+        return surd(root, plain, self.add(self.multiply(a, d), self.multiply(b, c)))
+
+    def norm(self, x):
+        """Returns a Surd times its conjugate, which is free of the Surd's last root."""
+        squared = self.multiply(self.multiply(x.times, x.times), self.radicands[x.root])
+        return self.subtract(self.multiply(x.plain, x.plain), squared)
+
+    def inverse(self, x):
+        if not isinstance(x, Surd):
+            return 1 / x
+        conjugate = Surd(x.root, x.plain, self.scale(x.times, MINUS_ONE))
+        return self.multiply(conjugate, self.inverse(self.norm(x)))
+
+    def divide(self, x, y):
+        return self.multiply(x, self.inverse(y)) if x else ZERO
+
+    def find_square_root(self, x, root):
+        """Returns a square root of x that uses no root after `root`, or None if there's none."""
+        if root < 0:
+            self.spend(size_in_bits(x))
+            candidate = Fraction(isqrt(abs(x.numerator)), isqrt(x.denominator))
+            return candidate if candidate * candidate == x else None
+
+        # (c + d√r)² is c² + d²r + 2cd√r, so a number that's free of √r needs c or d to be zero.
+        plain, times = split(x, root)
+        radicand = self.radicands[root]
+        if not times:
+            c = self.find_square_root(plain, root - 1)
+            if c is not None:
+                return c
+            dr = self.find_square_root(self.multiply(plain, radicand), root - 1)
+            return None if dr is None else Surd(root, ZERO, self.divide(dr, radicand))
+
+        # Otherwise x's norm is the square of c² - d²r, and its plain part is c² + d²r.
+        difference = self.find_square_root(self.norm(x), root - 1)
+        if difference is None:
+            return None
+        for doubled in self.add(plain, difference), self.subtract(plain, difference):
+            c = self.find_square_root(self.scale(doubled, HALF), root - 1)
+            if c is not None:
+                return Surd(root, c, self.divide(self.scale(times, HALF), c))
+        return None
+
+    def pull_out_square(self, x):
+        numerator, denominator = 0, 1
+        for _, fraction in to_terms(x):
+            self.spend(size_in_bits(fraction) + denominator.bit_length())
+            numerator = gcd(numerator, fraction.numerator)
+            denominator = lcm(denominator, fraction.denominator)
+
+        above, _ = small_square_part(numerator)
+        below, rest = small_square_part(denominator)
+        factor = Fraction(above, below * rest)
+        return factor, self.scale(x, 1 / (factor * factor))
+
+    def enclose(self, x, bits, known_roots):
+        """Returns whole numbers below and above x * 2^bits. Each step rounds outward."""
+        if not isinstance(x, Surd):
+            self.spend(size_in_bits(x) + bits)
+            low, remainder = divmod(x.numerator << bits, x.denominator)
+            return low, low + (remainder != 0)
+
+        if x.root not in known_roots:
+            low, high = self.enclose(self.radicands[x.root], bits, known_roots)
+            # A radicand is positive, even where a coarse bound on it isn't.
+            known_roots[x.root] = isqrt(max(low, 0) << bits), isqrt(high << bits) + 1
+
+        low, high = self.enclose(x.plain, bits, known_roots)
+        times = self.enclose(x.times, bits, known_roots)
+        products = [a * b for a in times for b in known_roots[x.root]]
+        return low + (min(products) >> bits), high - (-max(products) >> bits)
+
+    def bounds(self, x, bits):
+        return tighten(bits, lambda working_bits: self.enclose(x, working_bits, {}))
+
+
+def small_square_part(n):
+    """Returns s and r with n = s * s * r. A square that's missed only makes a radicand longer."""
+    whole = isqrt(n)
+    if whole * whole == n:
+        return whole, 1
+    part = 1
+    for divisor in range(2, 100):
+        while n % (divisor * divisor) == 0:
+            n //= divisor * divisor
+            part *= divisor
+    return part, n
+
+
+def tighten(bits, enclose):
+    """Calls `enclose` with more and more spare bits, until its bounds are at most 2 apart."""
+    spare = 32
+    while True:
+        low, high = enclose(bits + spare)
+        low, high = low >> spare, -(-high >> spare)
+        if high - low <= 2:
+            return low, high
+        spare *= 2
+
+
+def add(a, b):
+    return encode(Calculation().add(decode(a), decode(b)))
+
+
+def subtract(a, b):
+    return encode(Calculation().subtract(decode(a), decode(b)))
+
+
+def multiply(radicands, a, b):
+    return encode(Calculation(radicands).multiply(decode(a), decode(b)))
+
+
+def divide(radicands, a, b):
+    return encode(Calculation(radicands).divide(decode(a), decode(b)))
+
+
+def find_square_root(radicands, a):
+    found = Calculation(radicands).find_square_root(decode(a), len(radicands) - 1)
+    return None if found is None else encode(found)
+
+
+def pull_out_square(a):
+    factor, rest = Calculation().pull_out_square(decode(a))
+    return encode(factor), encode(rest)
+
+
+def bounds(radicands, a, bits):
+    return Bounds(*Calculation(radicands).bounds(decode(a), bits))

@@ -1,0 +1,76 @@
+// The square roots that a construction has needed so far, and arithmetic on the numbers that they
+// can write.
+import big { Integer, Nat }
+import ./arithmetic { Arithmetic, Bounds, Number, Term }
+
+// How many square roots may stand inside one another. Each level doubles a number's terms.
+pub const max_nesting = 6
+
+pub data TooDeeplyNested {}
+
+pub type Sign = negative | zero | positive
+
+// `depths[k]` is how deeply root k is nested: 1 for √2, and 2 for √(1 + √2).
+pub type Tower { pub readonly radicands: List<Number> = [], depths: List<Size> = [] }
+
+pub fn Tower.new() -> Tower { Tower {} }
+
+pub fn Tower.multiply(self, a: Number, b: Number) -> Number {
+  Arithmetic.multiply(@radicands, a, b)
+}
+
+pub fn Tower.square(self, a: Number) -> Number { @multiply(a, a) }
+
+pub fn Tower.divide(self, a: Number, b: Number) -> Number {
+  require not b.is_zero()
+
+  Arithmetic.divide(@radicands, a, b)
+}
+
+// Returns whole numbers, at most 2 apart, that `a` * 2^bits lies between.
+pub fn Tower.bounds(self, a: Number, bits: Size) -> Bounds {
+  Arithmetic.bounds(@radicands, a, bits)
+}
+
+// Only a number's form can show that it's zero. Any other is enclosed more and more tightly, until
+// zero is outside its bounds.
+pub fn Tower.sign(self, a: Number) -> Sign {
+  if a.is_zero() { return :zero }
+  var bits: Size = 64
+  loop {
+    bounds = @bounds(a, bits)
+    if bounds.low.sign() > 0 { return :positive }
+    if bounds.high.sign() < 0 { return :negative }
+    bits *= 2
+  }
+}
+
+pub fn Tower.abs(self, a: Number) -> Number {
+  if @sign(a) == :negative { a.negated() } else { a }
+}
+
+pub fn Tower.nesting(self, a: Number) -> Size {
+  a.terms.flat_map(term => term.roots.map(root => @depths[root])).max() else 0
+}
+
+// Returns the positive square root of `a`, which has to be positive. It adds a root to the tower
+// only if those that are there can't write the answer.
+pub fn Tower.square_root(edit self, a: Number) -> Number {
+  (factor, radicand) = Arithmetic.pull_out_square(a)
+  if Arithmetic.find_square_root(@radicands, radicand) is some(found) {
+    return @multiply(factor, @abs(found))
+  }
+
+  depth = @nesting(radicand) + 1
+  if depth > max_nesting { fail TooDeeplyNested {} }
+
+  root = Term {
+    numerator: Integer.from_int(1),
+    denominator: Nat.from_u64(1),
+    roots: [@radicands.size],
+  }
+
+  @radicands.push(radicand)
+  @depths.push(depth)
+  @multiply(factor, Number { terms: [root] })
+}

@@ -1,0 +1,101 @@
+// These tests call the real Python.
+import ./arithmetic { TooMuchWork }
+
+fn whole(n: Int) -> Number { Number.from_int(n) }
+
+test "a root that the tower can already write isn't added again" {
+  var tower = Tower.new()
+  two = tower.square_root(whole(2))
+  three = tower.square_root(whole(3))
+  expect tower.square_root(whole(49)) == whole(7)
+  expect tower.square_root(whole(24)) == tower.multiply(two.plus(two), three)
+
+  // √(5 - 2√6) is √3 - √2, and not its negative.
+  six = tower.multiply(two, three)
+  expect tower.square_root(whole(5).minus(six.plus(six))) == three.minus(two)
+  expect tower.radicands == [whole(2), whole(3)]
+}
+
+test "a simple root is found inside a nested one that came first" {
+  var tower = Tower.new()
+  six = tower.square_root(whole(6))
+  nested = tower.square_root(whole(5).plus(six.plus(six)))
+  expect tower.square_root(whole(2)).plus(tower.square_root(whole(3))) == nested
+  expect tower.radicands.size == 2
+}
+
+test "a difference in the thousandth place has a sign" {
+  var tower = Tower.new()
+  scale = Integer.from_int(10).pow(1000)
+  root = tower.square_root(Number.whole(scale.mul(scale).mul_int(2)))
+  below = Number.whole(scale.mul(scale).mul_int(2).magnitude.sqrt().to_integer())
+  shrunk = tower.divide(root.minus(below), Number.whole(scale))
+  expect tower.sign(shrunk) == :positive and tower.sign(shrunk.negated()) == :negative
+  expect tower.sign(root.minus(root)) == :zero
+}
+
+test "roots nest six deep, and no deeper" {
+  var tower = Tower.new(), x = whole(0)
+  for depth in 1..=6 {
+    x = tower.square_root(whole(2).plus(x))
+    expect tower.nesting(x) == depth
+  }
+
+  expect tower.square_root(whole(2).plus(x)) fails TooDeeplyNested {}
+
+  // A root that adds no depth is still found.
+  expect tower.square_root(tower.square(x.plus(whole(1)))) == x.plus(whole(1))
+}
+
+test "roots that stand side by side aren't nested" {
+  var tower = Tower.new()
+  for n in 2..=30 { expect tower.nesting(tower.square_root(whole(n))) <= 1 }
+  expect tower.radicands.size == 10
+}
+
+test "an enormous calculation is given up" {
+  huge = Number.whole(Integer.from_int(1).shl(1_000_000))
+  expect Tower.new().square(huge) fails TooMuchWork {}
+}
+
+type Small = Int where 1 <= it <= 12
+type Step = add(Small) | subtract(Small) | add_root(Small) | times_previous | invert | root
+type Steps = List<Step> where it.size <= 7
+
+// The model keeps 400 binary places in a plain big integer, and the first 200 have to agree.
+const model_bits = 400
+
+fn fixed(n: Int) -> Integer { Integer.from_int(n).shl(model_bits) }
+fn fixed_root(x: Integer) -> Integer { x.magnitude.shl(model_bits).sqrt().to_integer() }
+fn is_near_zero(x: Integer) -> Bool { x.magnitude.bit_length() < model_bits - 200 }
+
+test "exact arithmetic agrees with long fixed-point arithmetic" (steps: Steps) {
+  var tower = Tower.new(), x = whole(2), previous = whole(3)
+  var model = fixed(2), model_previous = fixed(3)
+  for step in steps {
+    if x.is_zero() and step is :invert | :root { continue }
+    if tower.nesting(x) == max_nesting and step is :root { continue }
+    (next, model_next) = match step {
+      :add(n) => (x.plus(whole(n)), model.add(fixed(n)))
+      :subtract(n) => (x.minus(whole(n)), model.sub(fixed(n)))
+      :add_root(n) => (x.plus(tower.square_root(whole(n))), model.add(fixed_root(fixed(n))))
+      :times_previous => (tower.multiply(x, previous), model.mul(model_previous).shr(model_bits))
+      :invert => (
+        tower.divide(whole(1), x),
+        fixed(1).shl(model_bits).div_rounded(model, :floor) else panic("the model is zero"),
+      )
+      :root => (tower.square_root(tower.abs(x)), fixed_root(model))
+    }
+
+    previous = replace(edit x, next)
+    model_previous = replace(edit model, model_next)
+    expect is_near_zero(tower.bounds(x, model_bits).low.sub(model))
+    expect x.is_zero() == is_near_zero(model)
+
+    // One value has one form, however it's reached.
+    if not x.is_zero() {
+      expect tower.square_root(tower.square(x)) == tower.abs(x)
+      expect tower.divide(tower.multiply(x, previous), x) == previous
+    }
+  }
+}
