@@ -1,0 +1,175 @@
+// Reads a worksheet, a line at a time. Every name is checked here, so the code that follows the
+// steps can rely on finding it.
+import scan { Scanner }
+import ./ratio { Ratio }
+import ./worksheet { Action, Choice, Meeting, Mistake, Segment, Step, Worksheet }
+
+const lower_case = ascii_set_where(c => c is 'a'..='z')
+const circle_name_bytes = ascii_set_where(c => c is 'a'..='z' | '0'..='9' | '_')
+const point_suffix_bytes = ascii_set("0123456789'")
+const number_bytes = ascii_set("0123456789./")
+
+// What the lines so far have named. `lines` leads from both AB and BA to the name that was drawn.
+type Names { points: Set<Text> = Set(), circles: Set<Text> = Set(), lines: Map<Text, Text> = Map() }
+
+pub fn read(text: Str) -> Worksheet {
+  var names = Names {}, steps = List<Step>()
+  for index, line in text.trim_prefix("\u{feff}").lines() {
+    line_number = index + 1
+    var input = scan.new(line.cut('#').0)
+    if input.skip_to_token() is none { continue }
+    {
+      steps.push(Step { line_number, action: names.read_action(edit input) })
+      if input.skip_to_token() is not none { fail input.error("expected the end of the line") }
+    } catch e {
+      fail Mistake { line_number, message: with_place(e, line) }
+    }
+  }
+
+  Worksheet { steps }
+}
+
+fn with_place(error: scan.ParseError, line: Str) -> Text {
+  before = line[..error.offset].trim()
+  if before.is_empty() { error.message } else { "after \"{before}\": {error.message}" }
+}
+
+fn Names.read_action(edit self, edit input: Scanner) -> Action {
+  if eat(edit input, "given") { return @read_given(edit input) }
+  if eat(edit input, "line") { return @read_line(edit input) }
+  if eat(edit input, "circle") { return @read_circle(edit input) }
+  if eat(edit input, "point") { return @read_point(edit input) }
+  fail input.error("expected given, line, circle or point")
+}
+
+// given A = (0, 1/2)
+fn Names.read_given(edit self, edit input: Scanner) -> Action {
+  name = @read_new_point(edit input)
+  input.expect_token("=")
+  input.expect_token("(")
+  x = read_coordinate(edit input)
+  input.expect_token(",")
+  y = read_coordinate(edit input)
+  input.expect_token(")")
+  _ = @points.add(name)
+  :given(name, x, y)
+}
+
+// line AB
+fn Names.read_line(edit self, edit input: Scanner) -> Action {
+  segment = @read_segment(edit input)
+  @lines[segment.name()] = segment.name()
+  @lines[segment.end + segment.start] = segment.name()
+  :line(segment)
+}
+
+// circle c center A through B, or circle c center A radius BC
+fn Names.read_circle(edit self, edit input: Scanner) -> Action {
+  name = read_circle_name(edit input) else fail input.error("expected a name, such as c or c2")
+  if @circles.has(name) { fail input.error("there's already a circle {name}") }
+  if not (eat(edit input, "center") or eat(edit input, "centre")) {
+    fail input.error("expected \"center\"")
+  }
+
+  center = @read_known_point(edit input)
+  radius = if eat(edit input, "through") {
+    Segment { start: center, end: @read_known_point(edit input) }
+  } else if eat(edit input, "radius") {
+    @read_segment(edit input)
+  } else {
+    fail input.error("expected \"through\" or \"radius\"")
+  }
+
+  _ = @circles.add(name)
+  :circle(name, center, radius)
+}
+
+// point C where c meets AB, upper
+fn Names.read_point(edit self, edit input: Scanner) -> Action {
+  name = @read_new_point(edit input)
+  expect_word(edit input, "where")
+  first = @read_curve(edit input)
+  expect_word(edit input, "meets")
+  second = @read_curve(edit input)
+  choice: Choice? = if input.eat_token(",") { @read_choice(edit input) } else { none }
+  _ = @points.add(name)
+  :point(name, Meeting { first, second, choice })
+}
+
+fn Names.read_choice(self, edit input: Scanner) -> Choice {
+  if eat(edit input, "upper") { return :upper }
+  if eat(edit input, "lower") { return :lower }
+  if eat(edit input, "left") { return :left }
+  if eat(edit input, "right") { return :right }
+  if eat(edit input, "not") { return :other_than(@read_known_point(edit input)) }
+  if eat(edit input, "nearer") {
+    _ = eat(edit input, "to")
+    return :nearer(@read_known_point(edit input))
+  }
+
+  if eat(edit input, "farther") {
+    _ = eat(edit input, "from")
+    return :farther(@read_known_point(edit input))
+  }
+
+  fail input.error("expected upper, lower, left, right, nearer, farther or not")
+}
+
+fn Names.read_curve(self, edit input: Scanner) -> Text {
+  if read_circle_name(edit input) is some(name) {
+    if not @circles.has(name) { fail input.error("no circle {name} has been drawn yet") }
+    return name
+  }
+
+  name = @read_segment(edit input).name()
+  @lines.get(name) else fail input.error("no line {name} has been drawn yet")
+}
+
+fn Names.read_segment(self, edit input: Scanner) -> Segment {
+  start = @read_known_point(edit input)
+  Segment { start, end: @read_known_point(edit input) }
+}
+
+fn Names.read_known_point(self, edit input: Scanner) -> Text {
+  name = read_point_name(edit input)
+  if not @points.has(name) { fail input.error("there's no point {name} yet") }
+  name
+}
+
+fn Names.read_new_point(self, edit input: Scanner) -> Text {
+  name = read_point_name(edit input)
+  if @points.has(name) { fail input.error("there's already a point {name}") }
+  name
+}
+
+// A name has just one capital, so that AB' can be split into A and B'.
+fn read_point_name(edit input: Scanner) -> Text {
+  if input.skip_to_token() is not some('A'..='Z') {
+    fail input.error("expected a point, such as A, B2 or C'")
+  }
+
+  start = input.offset()
+  _ = input.next()
+  input.skip_while(point_suffix_bytes)
+  input.text_since(start)
+}
+
+fn read_circle_name(edit input: Scanner) -> Text? {
+  if input.skip_to_token() is some('a'..='z') { input.eat_word(circle_name_bytes) } else { none }
+}
+
+fn read_coordinate(edit input: Scanner) -> Ratio {
+  if input.eat_token("-") { read_number(edit input).negated() } else { read_number(edit input) }
+}
+
+fn read_number(edit input: Scanner) -> Ratio {
+  start = input.offset()
+  Ratio.parse(input.eat_word(number_bytes))
+    else fail input.error_at(start, "expected a number, such as 3, 0.75 or 2/3")
+}
+
+fn eat(edit input: Scanner, word: Str) -> Bool { input.eat_keyword(word, lower_case) }
+
+fn expect_word(edit input: Scanner, word: Str) {
+  if not eat(edit input, word) { fail input.error("expected \"{word}\"") }
+}

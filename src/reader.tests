@@ -1,0 +1,53 @@
+const start = "given A = (0, 0)\ngiven B' = (1, 0)\nline AB'\ncircle c2 center A through B'\n"
+
+fn action_of(line: Str) -> Action { read(start + line).steps[4].action }
+
+fn complaint(line: Str) -> Text {
+  _ = read(start + line) catch mistake { return "{mistake.line_number}: {mistake.message}" }
+  "no mistake"
+}
+
+test "each kind of step is read" {
+  segment = Segment { start: "B'", end: "A" }
+  expect action_of("given C12=(-3,4)  # a corner") == :given("C12", Ratio.whole(-3), Ratio.whole(4))
+  expect action_of("line B' A") == :line(segment)
+  expect action_of("circle d center B' through A") == :circle("d", "B'", segment)
+  expect action_of("circle d centre A radius B'A") == :circle("d", "A", segment)
+  expect action_of("point C where B'A meets c2")
+    == :point("C", Meeting { first: "AB'", second: "c2", choice: none })
+}
+
+test "each choice is read" {
+  for (words, choice) in [
+    ("upper", Choice.upper),
+    ("lower", Choice.lower),
+    ("left", Choice.left),
+    ("right", Choice.right),
+    ("nearer to A", Choice.nearer("A")),
+    ("farther from A", Choice.farther("A")),
+    ("not A", Choice.other_than("A")),
+  ] {
+    expect action_of("point C where c2 meets AB', {words}")
+      == :point("C", Meeting { first: "c2", second: "AB'", choice })
+  }
+}
+
+test "a file from Notepad keeps its line numbers" {
+  sheet = read("\u{feff}# Mine\r\n\r\ngiven A = (0, 0)\r\n")
+  expect sheet.steps.map(step => step.line_number) == [3]
+}
+
+test "a mistake says where it is and what was expected" {
+  expect complaint("draw AB") == "5: expected given, line, circle or point"
+  expect complaint("line AC") == `5: after "line AC": there's no point C yet`
+  expect complaint("line AB'A") == `5: after "line AB'": expected the end of the line`
+  expect complaint("line é") == `5: after "line": expected a point, such as A, B2 or C'`
+  expect complaint("given A = (1, 1)") == `5: after "given A": there's already a point A`
+  expect complaint("given C = (1/0, 1)")
+    == `5: after "given C = (": expected a number, such as 3, 0.75 or 2/3`
+  expect complaint("circle c2 center A").ends_with("there's already a circle c2")
+  expect complaint("circle d center A").ends_with(`expected "through" or "radius"`)
+  expect complaint("point C where c2 meets d").ends_with("no circle d has been drawn yet")
+  expect complaint("point C where c2 meets AA").ends_with("no line AA has been drawn yet")
+  expect complaint("point C where c2 meets AB', not C").ends_with("there's no point C yet")
+}

@@ -1,0 +1,25 @@
+// What the child wrote down. README.md describes the wording, and reader.stet reads it.
+import ./ratio { Ratio }
+
+pub data Worksheet { steps: List<Step> }
+
+// A line that can't be understood or carried out.
+pub data Mistake { line_number: Int, message: Text }
+
+pub data Step { line_number: Int, action: Action }
+
+pub type Action =
+  | given(name: Text, x: Ratio, y: Ratio)
+  | line(Segment)
+  | circle(name: Text, center: Text, radius: Segment)
+  | point(name: Text, Meeting)
+
+// The names of two points.
+pub data Segment { start: Text, end: Text }
+
+pub fn Segment.name(self) -> Text { @start + @end }
+
+// The names of two lines or circles, and which of their crossings is meant.
+pub data Meeting { first: Text, second: Text, choice: Choice? }
+
+pub type Choice = upper | lower | left | right | nearer(Text) | farther(Text) | other_than(Text)
