@@ -1,0 +1,146 @@
+// Carries out a worksheet's steps, and keeps what they draw.
+import ./arithmetic { Number, TooMuchWork }
+import ./geometry { Circle, Crossings, Curve, Line, Point }
+import ./tower { Sign, TooDeeplyNested, Tower }
+import ./worksheet { Action, Choice, Meeting, Mistake, Segment, Step }
+
+pub type Figure {
+  pub readonly tower: Tower = Tower.new(),
+  pub readonly marks: List<Mark> = [],
+  curves: Map<Text, Curve> = Map(),
+}
+
+// A point that has been given a name.
+pub data Mark { name: Text, position: Point, is_given: Bool }
+
+// Why the checker couldn't go on. Neither is the child's fault.
+pub type Limit = too_deep | too_much_work
+
+pub data Stop { line_number: Int, limit: Limit }
+
+// Why a step can't be done with a ruler and compass, or can't be done in just one way.
+table Obstacle     | message: Str {
+  no_line          | "these are the same point, so they don't fix a line"
+  no_radius        | "the radius is zero, since its ends are the same point"
+  no_crossing      | "these two never meet"
+  same_curve       | "these two lie on top of each other, so they meet everywhere"
+  no_other_point   | "these two meet only at the point that's ruled out"
+  needs_choice     | "these two meet twice, so say which point, as in \", upper\" or \", not A\""
+  unhelpful_choice | "these two meet twice, and the choice fits both points equally well"
+}
+
+// Returns the figure as far as it could be worked out, and where that stopped, if it did.
+pub fn draw(steps: [Step]) -> (Figure, Stop?) {
+  var figure = Figure {}
+  for step in steps {
+    line_number = step.line_number
+    figure.carry_out(step.action) catch e {
+      limit: Limit = match e {
+        Obstacle(obstacle) => fail Mistake { line_number, message: obstacle.message }
+        TooDeeplyNested(_) => :too_deep
+        TooMuchWork(_) => :too_much_work
+      }
+
+      return (figure, Stop { line_number, limit })
+    }
+  }
+
+  (figure, none)
+}
+
+pub fn Figure.position(self, name: Str) -> read Point {
+  mark = @marks.first_where(mark => mark.name == name) else panic("the reader checks each name")
+  mark.position
+}
+
+pub fn Figure.curve(self, name: Str) -> read Curve {
+  @curves.get(name) else panic("the reader checks each name")
+}
+
+pub fn Figure.length_squared(self, segment: Segment) -> Number {
+  geometry.distance_squared(@tower, @position(segment.start), @position(segment.end))
+}
+
+// Returns the place in `marks` of the first point that's exactly where this later one is.
+pub fn Figure.earlier_twin(self, index: Size) -> Size? {
+  require index < @marks.size
+
+  @marks[..index].find_where(mark => mark.position == @marks[index].position)
+}
+
+fn Figure.carry_out(edit self, action: Action) {
+  match action {
+    :given(name, x, y) => {
+      @marks.push(Mark { name, position: Point { x: x.number(), y: y.number() }, is_given: true })
+    }
+    :line(segment) => {
+      line =
+        Line.through(@position(segment.start), @position(segment.end)) else fail Obstacle.no_line
+      @curves[segment.name()] = :line(line)
+    }
+    :circle(name, center, radius) => {
+      radius_squared = @length_squared(radius)
+      if radius_squared.is_zero() { fail Obstacle.no_radius }
+      @curves[name] = :circle(Circle { center: @position(center), radius_squared })
+    }
+    :point(name, meeting) => {
+      position = @meet(meeting)
+      @marks.push(Mark { name, position, is_given: false })
+    }
+  }
+}
+
+fn Figure.meet(edit self, meeting: Meeting) -> Point {
+  found = geometry.crossings(edit @tower, @curve(meeting.first), @curve(meeting.second))
+  @pick(found, meeting.choice)
+}
+
+fn Figure.pick(self, found: Crossings, choice: Choice?) -> Point {
+  match found {
+    :nowhere => fail Obstacle.no_crossing
+    :everywhere => fail Obstacle.same_curve
+    :once(point) => {
+      if choice is some(:other_than(name)) and point == @position(name) {
+        fail Obstacle.no_other_point
+      }
+
+      point
+    }
+    :twice(first, second) => match @preference(
+      choice else fail Obstacle.needs_choice,
+      first,
+      second,
+    ) {
+      :positive => first
+      :negative => second
+      :zero => fail Obstacle.unhelpful_choice
+    }
+  }
+}
+
+// Is positive if `a` fits the choice better than `b` does, and zero if they fit it equally well.
+fn Figure.preference(self, choice: Choice, a: Point, b: Point) -> Sign {
+  match choice {
+    :upper => @tower.sign(a.y.minus(b.y))
+    :lower => @tower.sign(b.y.minus(a.y))
+    :left => @tower.sign(b.x.minus(a.x))
+    :right => @tower.sign(a.x.minus(b.x))
+    :nearer(name) => @compare_distances(@position(name), b, a)
+    :farther(name) => @compare_distances(@position(name), a, b)
+    :other_than(name) => {
+      if b == @position(name) {
+        :positive
+      } else if a == @position(name) {
+        :negative
+      } else {
+        :zero
+      }
+    }
+  }
+}
+
+// Is positive if `a` is farther from `origin` than `b` is.
+fn Figure.compare_distances(self, origin: Point, a: Point, b: Point) -> Sign {
+  to_a = geometry.distance_squared(@tower, origin, a)
+  @tower.sign(to_a.minus(geometry.distance_squared(@tower, origin, b)))
+}
