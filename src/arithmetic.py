@@ -172,17 +172,17 @@ class Calculation:
             return low, low + (remainder != 0)
 
         if x.root not in known_roots:
-            low, high = self.enclose(self.radicands[x.root], bits, known_roots)
-            # A radicand is positive, even where a coarse bound on it isn't.
-            known_roots[x.root] = isqrt(max(low, 0) << bits), isqrt(high << bits) + 1
+            known_roots[x.root] = self.enclose_root(self.radicands[x.root], bits, known_roots)
 
         low, high = self.enclose(x.plain, bits, known_roots)
         times = self.enclose(x.times, bits, known_roots)
         products = [a * b for a in times for b in known_roots[x.root]]
         return low + (min(products) >> bits), high - (-max(products) >> bits)
 
-    def bounds(self, x, bits):
-        return tighten(bits, lambda working_bits: self.enclose(x, working_bits, {}))
+    def enclose_root(self, x, bits, known_roots):
+        low, high = self.enclose(x, bits, known_roots)
+        # x isn't negative, even where a coarse bound on it is.
+        return isqrt(max(low, 0) << bits), isqrt(high << bits) + 1
 
 
 def small_square_part(n):
@@ -205,7 +205,7 @@ def tighten(bits, enclose):
         low, high = enclose(bits + spare)
         low, high = low >> spare, -(-high >> spare)
         if high - low <= 2:
-            return low, high
+            return Bounds(low, high)
         spare *= 2
 
 
@@ -236,4 +236,10 @@ def pull_out_square(a):
 
 
 def bounds(radicands, a, bits):
-    return Bounds(*Calculation(radicands).bounds(decode(a), bits))
+    calculation, x = Calculation(radicands), decode(a)
+    return tighten(bits, lambda working_bits: calculation.enclose(x, working_bits, {}))
+
+
+def root_bounds(radicands, a, bits):
+    calculation, x = Calculation(radicands), decode(a)
+    return tighten(bits, lambda working_bits: calculation.enclose_root(x, working_bits, {}))

@@ -33,6 +33,9 @@ pub port Arithmetic {
 
   // Returns whole numbers, at most 2 apart, that `a` * 2^bits lies between.
   bounds(radicands: [Number], a: Number, bits: Size) readonly -> Bounds fails TooMuchWork
+
+  // The same for the square root of `a`, which can't be negative. The tower needn't have that root.
+  root_bounds(radicands: [Number], a: Number, bits: Size) readonly -> Bounds fails TooMuchWork
 }
 
 pub data Bounds { low: Integer, high: Integer } where low.compare(high) <= 0

@@ -32,6 +32,11 @@ pub fn Tower.bounds(self, a: Number, bits: Size) -> Bounds {
   Arithmetic.bounds(@radicands, a, bits)
 }
 
+// The same for the square root of `a`, which isn't added to the tower.
+pub fn Tower.root_bounds(self, a: Number, bits: Size) -> Bounds {
+  Arithmetic.root_bounds(@radicands, a, bits)
+}
+
 // Only a number's form can show that it's zero. Any other is enclosed more and more tightly, until
 // zero is outside its bounds.
 pub fn Tower.sign(self, a: Number) -> Sign {
