@@ -4,7 +4,7 @@
 import cli
 import io
 import system
-import ./figure
+import ./check
 import ./reader
 import ./report
 
@@ -16,8 +16,15 @@ Options is cli.Cli { file as "FILE" }
 const not_checked = 2
 const output_lost = 4
 
-fn complain(exit_code: u8, message: Str) -> u8 {
-  io.report(exit_code, "compass: {system.unquoted_line(message)}")
+table exit_code(conclusion: check.Conclusion) -> u8 {
+  :correct         => 0
+  :incorrect       => 1
+  :nothing_claimed => not_checked
+  :undecided       => 3
+}
+
+fn complain(code: u8, message: Str) -> u8 {
+  io.report(code, "compass: {system.unquoted_line(message)}")
 }
 
 fn main() -> u8 {
@@ -27,15 +34,13 @@ fn main() -> u8 {
   }
 
   // A stray byte does no harm in a comment, and is a mistake with a line number anywhere else.
-  (drawn, stopped) = figure.draw(reader.read(bytes.utf8_lossy()).steps) catch mistake {
+  outcome = check.check(reader.read(bytes.utf8_lossy())) catch mistake {
     return complain(not_checked, "line {mistake.line_number}: {mistake.message}")
   }
 
-  var text = report.points(drawn) catch _ { return complain(3, "the numbers are too long to show") }
-  if stopped is some(stop) { text.add(report.stop(stop)) }
-  io.write_stdout(text) catch e {
+  io.write_stdout(report.text(outcome)) catch e {
     return complain(output_lost, "the report is incomplete: {e}")
   }
 
-  if stopped is none { 0 } else { 3 }
+  exit_code(outcome.conclusion())
 }

@@ -9,6 +9,7 @@ const triangle = """
   point C where c meets d, upper
   line AC
   point D where AC meets d, not A
+  claim AB = BC
 
   """
 
@@ -24,6 +25,11 @@ test "a worksheet is read from a file or from standard input" with scenarios {
       C = (0.5, 0.866025)
       D = (0.5, 0.866025), exactly the same point as C
 
+    Claims:
+      AB = BC: confirmed exactly.
+
+    CORRECT: every claim is exactly true in this figure.
+
     """
 
   with_tool(() => {
@@ -38,7 +44,31 @@ test "a worksheet that can't be read or followed gets no verdict" with scenarios
       == CommandResult { exit_code: 2, stderr: "compass: \"x\": no such file or folder\n" }
     expect run_command("", input: triangle + "line CD") == CommandResult {
       exit_code: 2,
-      stderr: "compass: line 8: these are the same point, so they don't fix a line\n",
+      stderr: "compass: line 9: these are the same point, so they don't fix a line\n",
     }
+  })
+}
+
+test "a claim that only looks right is shown how far it misses" with scenarios {
+  extra = "point E where c meets d, lower\nclaim CE = 1.7320508\nclaim 2 CD = AB"
+  ending = """
+      AB = BC: confirmed exactly.
+      CE = 1.7320508: misses. The first length is about 1.73205, which is too long by about 7.56888 × 10^-9.
+      2 CD = AB: misses. The first length is 0, which is too short by about 1.
+
+    NOT CORRECT: 2 of 3 claims missed.
+
+    """
+
+  with_tool(() => {
+    run = run_command("", input: triangle + extra)
+    expect run.exit_code == 1 and run.stdout.ends_with(ending)
+  })
+}
+
+test "a worksheet with no claim isn't called correct" with scenarios {
+  with_tool(() => {
+    expect run_command("", input: "")
+      == CommandResult { exit_code: 2, stdout: "NOT CHECKED: the worksheet has no claim.\n" }
   })
 }

@@ -2,7 +2,9 @@
 // steps can rely on finding it.
 import scan { Scanner }
 import ./ratio { Ratio }
-import ./worksheet { Action, Choice, Meeting, Mistake, Segment, Step, Worksheet }
+import ./worksheet {
+  Action, Choice, Claim, Length, Meeting, Mistake, Segment, Statement, Step, Worksheet,
+}
 
 const lower_case = ascii_set_where(c => c is 'a'..='z')
 const circle_name_bytes = ascii_set_where(c => c is 'a'..='z' | '0'..='9' | '_')
@@ -13,20 +15,25 @@ const number_bytes = ascii_set("0123456789./")
 type Names { points: Set<Text> = Set(), circles: Set<Text> = Set(), lines: Map<Text, Text> = Map() }
 
 pub fn read(text: Str) -> Worksheet {
-  var names = Names {}, steps = List<Step>()
+  var names = Names {}, steps = List<Step>(), claims = List<Claim>()
   for index, line in text.trim_prefix("\u{feff}").lines() {
     line_number = index + 1
     var input = scan.new(line.cut('#').0)
     if input.skip_to_token() is none { continue }
     {
-      steps.push(Step { line_number, action: names.read_action(edit input) })
+      if eat(edit input, "claim") {
+        claims.push(names.read_claim(edit input, line_number))
+      } else {
+        steps.push(Step { line_number, action: names.read_action(edit input) })
+      }
+
       if input.skip_to_token() is not none { fail input.error("expected the end of the line") }
     } catch e {
       fail Mistake { line_number, message: with_place(e, line) }
     }
   }
 
-  Worksheet { steps }
+  Worksheet { steps, claims }
 }
 
 fn with_place(error: scan.ParseError, line: Str) -> Text {
@@ -39,7 +46,7 @@ fn Names.read_action(edit self, edit input: Scanner) -> Action {
   if eat(edit input, "line") { return @read_line(edit input) }
   if eat(edit input, "circle") { return @read_circle(edit input) }
   if eat(edit input, "point") { return @read_point(edit input) }
-  fail input.error("expected given, line, circle or point")
+  fail input.error("expected given, line, circle, point or claim")
 }
 
 // given A = (0, 1/2)
@@ -115,6 +122,26 @@ fn Names.read_choice(self, edit input: Scanner) -> Choice {
   fail input.error("expected upper, lower, left, right, nearer, farther or not")
 }
 
+fn Names.read_claim(self, edit input: Scanner, line_number: Int) -> Claim {
+  start = input.offset()
+  statement = @read_statement(edit input)
+  Claim { line_number, text: input.text_since(start).words().list().join(" "), statement }
+}
+
+// AB = CD, AB = 2 CD or AB = 5
+fn Names.read_statement(self, edit input: Scanner) -> Statement {
+  first = Length { factor: read_factor(edit input), segment: @read_segment(edit input) }
+  input.expect_token("=")
+  :equal_lengths(first, @read_length(edit input))
+}
+
+fn Names.read_length(self, edit input: Scanner) -> Length {
+  has_number = is_at_number(edit input)
+  factor = read_factor(edit input)
+  if has_number and input.skip_to_token() is none { return Length { factor, segment: none } }
+  Length { factor, segment: @read_segment(edit input) }
+}
+
 fn Names.read_curve(self, edit input: Scanner) -> Text {
   if read_circle_name(edit input) is some(name) {
     if not @circles.has(name) { fail input.error("no circle {name} has been drawn yet") }
@@ -160,6 +187,14 @@ fn read_circle_name(edit input: Scanner) -> Text? {
 
 fn read_coordinate(edit input: Scanner) -> Ratio {
   if input.eat_token("-") { read_number(edit input).negated() } else { read_number(edit input) }
+}
+
+fn is_at_number(edit input: Scanner) -> Bool {
+  input.skip_to_token() is some(byte) and number_bytes.has(byte)
+}
+
+fn read_factor(edit input: Scanner) -> Ratio {
+  if is_at_number(edit input) { read_number(edit input) } else { Ratio.whole(1) }
 }
 
 fn read_number(edit input: Scanner) -> Ratio {

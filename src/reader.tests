@@ -38,7 +38,7 @@ test "a file from Notepad keeps its line numbers" {
 }
 
 test "a mistake says where it is and what was expected" {
-  expect complaint("draw AB") == "5: expected given, line, circle or point"
+  expect complaint("draw AB") == "5: expected given, line, circle, point or claim"
   expect complaint("line AC") == `5: after "line AC": there's no point C yet`
   expect complaint("line AB'A") == `5: after "line AB'": expected the end of the line`
   expect complaint("line é") == `5: after "line": expected a point, such as A, B2 or C'`
@@ -50,4 +50,17 @@ test "a mistake says where it is and what was expected" {
   expect complaint("point C where c2 meets d").ends_with("no circle d has been drawn yet")
   expect complaint("point C where c2 meets AA").ends_with("no line AA has been drawn yet")
   expect complaint("point C where c2 meets AB', not C").ends_with("there's no point C yet")
+}
+
+fn statement_of(words: Str) -> Statement { read("{start}claim {words}").claims[0].statement }
+
+test "a claim compares a length with another, or with a number" {
+  segment = Segment { start: "A", end: "B'" }
+  once = Length { factor: Ratio.whole(1), segment }
+  twice = Length { factor: Ratio.whole(2), segment }
+  expect statement_of("AB' = 2AB'") == :equal_lengths(once, twice)
+  expect statement_of("2 AB'=5")
+    == :equal_lengths(twice, Length { factor: Ratio.whole(5), segment: none })
+  expect read("{start}claim  AB'  =\t1 # I think").claims[0].text == "AB' = 1"
+  expect complaint("claim AB' =").ends_with("expected a point, such as A, B2 or C'")
 }

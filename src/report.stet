@@ -1,26 +1,87 @@
-// Words the answer for a parent.
+// Words an outcome for a parent.
+import ./arithmetic { TooMuchWork }
+import ./check { Outcome, Ruling }
 import ./estimate
-import ./figure { Figure, Limit, Stop }
+import ./figure { Figure, Limit, Mark }
 import ./tower
+import ./verdict { Miss }
+import ./worksheet { Statement }
 
-pub fn points(drawn: Figure) -> Text {
-  var text = "Points, to {estimate.shown_digits} digits:\n"
-  for index, mark in drawn.marks {
-    x = estimate.decimal(drawn.tower, mark.position.x)
-    y = estimate.decimal(drawn.tower, mark.position.y)
-    text.add("  {mark.name} = ({x}, {y})")
-    if mark.is_given { text.add(", given") }
-    if drawn.earlier_twin(index) is some(twin) {
-      text.add(", exactly the same point as {drawn.marks[twin].name}")
-    }
-
-    text.add("\n")
-  }
-
-  text
+pub fn text(outcome: Outcome) -> Text {
+  section("Points, to {estimate.shown_digits} digits", points(outcome.drawn))
+    + section("Claims", outcome.rulings.map(ruling => ruling_line(ruling, outcome)))
+    + "{last_line(outcome)}\n"
 }
 
-pub fn stop(stopped: Stop) -> Text { "Line {stopped.line_number} {needs(stopped.limit)}.\n" }
+fn section(title: Str, lines: [Text]) -> Text {
+  if lines.is_empty() { return "" }
+  "{title}:\n{lines.map(line => "  {line}\n").join("")}\n"
+}
+
+fn points(drawn: Figure) -> List<Text> {
+  var lines = List<Text>()
+  for index, mark in drawn.marks {
+    var line = located(drawn, mark)
+    if mark.is_given { line.add(", given") }
+    if drawn.earlier_twin(index) is some(twin) {
+      line.add(", exactly the same point as {drawn.marks[twin].name}")
+    }
+
+    lines.push(line)
+  }
+
+  lines
+}
+
+fn located(drawn: Figure, mark: Mark) -> Text {
+  {
+    x = estimate.decimal(drawn.tower, mark.position.x)
+    y = estimate.decimal(drawn.tower, mark.position.y)
+    "{mark.name} = ({x}, {y})"
+  } catch TooMuchWork(_) {
+    "{mark.name} is too much work to write in decimals"
+  }
+}
+
+fn ruling_line(ruling: Ruling, outcome: Outcome) -> Text {
+  said = ruling.about.text
+  match ruling.verdict {
+    :confirmed => "{said}: confirmed exactly."
+    :missed(miss) => "{said}: misses. {how_far(ruling.about.statement, miss)}."
+    :undecided if outcome.stopped is none => "{said}: undecided. It {needs(:too_much_work)}."
+    :undecided => "{said}: undecided."
+  }
+}
+
+fn how_far(statement: Statement, miss: Miss) -> Text {
+  gap = "about {miss.gap.size_text()}"
+  first = miss.first.map(size => "about {size.size_text()}") else "0"
+  match statement {
+    :equal_lengths(_, _) => {
+      way = if miss.gap.is_positive() { "long" } else { "short" }
+      "The first length is {first}, which is too {way} by {gap}"
+    }
+  }
+}
+
+fn last_line(outcome: Outcome) -> Text {
+  match outcome.conclusion() {
+    :correct => "CORRECT: every claim is exactly true in this figure."
+    :incorrect => {
+      misses = outcome.rulings.count(ruling => ruling.verdict is :missed(_))
+      "NOT CORRECT: {misses} of {outcome.rulings.size.with_noun("claim", "claims")} missed."
+    }
+    :undecided => {
+      reason = match outcome.stopped {
+        some(stop) => "line {stop.line_number} {needs(stop.limit)}"
+        none => "not every claim could be checked"
+      }
+
+      "UNDECIDED: {reason}. The construction may still be right."
+    }
+    :nothing_claimed => "NOT CHECKED: the worksheet has no claim."
+  }
+}
 
 fn needs(limit: Limit) -> Text {
   match limit {

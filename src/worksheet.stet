@@ -1,7 +1,7 @@
 // What the child wrote down. README.md describes the wording, and reader.stet reads it.
 import ./ratio { Ratio }
 
-pub data Worksheet { steps: List<Step> }
+pub data Worksheet { steps: List<Step>, claims: List<Claim> }
 
 // A line that can't be understood or carried out.
 pub data Mistake { line_number: Int, message: Text }
@@ -23,3 +23,11 @@ pub fn Segment.name(self) -> Text { @start + @end }
 pub data Meeting { first: Text, second: Text, choice: Choice? }
 
 pub type Choice = upper | lower | left | right | nearer(Text) | farther(Text) | other_than(Text)
+
+// `text` is the claim in the child's own words.
+pub data Claim { line_number: Int, text: Text, statement: Statement }
+
+pub type Statement = equal_lengths(Length, Length)
+
+// A multiple of a segment's length, or with no segment a plain number.
+pub data Length { factor: Ratio, segment: Segment? }

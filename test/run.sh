@@ -18,7 +18,7 @@ expect_text() {
   grep -qF -- "$2" "$1" || { echo "expected '$2' in $1, but got: $(cat "$1")"; exit 1; }
 }
 
-printf 'given A = (0, 1/3)\n' > in
+printf 'given A = (0, 1/3)\nclaim AA = 0\n' > in
 expect_exit 0 "$PROGRAM" in
 expect_text out 'A = (0, 0.333333), given'
 

@@ -1,0 +1,43 @@
+// Checks a whole worksheet: draws its figure, and then judges each claim about it.
+import ./arithmetic { TooMuchWork }
+import ./figure { Figure, Stop }
+import ./meaning
+import ./verdict { Verdict }
+import ./worksheet { Claim, Worksheet }
+
+pub type Outcome {
+  pub readonly drawn: Figure,
+  pub readonly stopped: Stop?,
+  pub readonly rulings: List<Ruling>,
+}
+
+pub data Ruling { about: Claim, verdict: Verdict }
+
+pub type Conclusion = correct | incorrect | undecided | nothing_claimed
+
+pub fn check(sheet: Worksheet) -> Outcome {
+  (drawn, stopped) = figure.draw(sheet.steps)
+  var rulings = List<Ruling>()
+  for about in sheet.claims {
+    rulings.push(Ruling {
+      about,
+      verdict: if stopped is none { rule_on(drawn, about) } else { :undecided },
+    })
+  }
+
+  Outcome { drawn, stopped, rulings }
+}
+
+fn rule_on(drawn: Figure, about: Claim) -> Verdict {
+  comparison = meaning.comparison(drawn, about.statement) catch TooMuchWork(_) { return :undecided }
+  verdict.judge(drawn.tower, comparison)
+}
+
+pub fn Outcome.conclusion(self) -> Conclusion {
+  if @rulings.any(ruling => ruling.verdict is :missed(_)) { return :incorrect }
+  if @stopped is not none or @rulings.any(ruling => ruling.verdict is :undecided) {
+    return :undecided
+  }
+
+  if @rulings.is_empty() { :nothing_claimed } else { :correct }
+}
