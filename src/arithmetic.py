@@ -184,6 +184,31 @@ class Calculation:
         # x isn't negative, even where a coarse bound on it is.
         return isqrt(max(low, 0) << bits), isqrt(high << bits) + 1
 
+    def enclose_angle(self, x, y, bits):
+        """Archimedes' method. Halve the angle and a right angle until both are tiny, trap each
+        between its sine and its tangent, and compare the two."""
+        known_roots = {}
+        across, up = self.enclose(x, bits, known_roots), self.enclose(y, bits, known_roots)
+        if up[0] <= 0:
+            return 0, 180 << bits
+
+        cotangents = [(a << bits) // b for a in across for b in up]
+        cotangent, cosecant = self.halve_often(min(cotangents), max(cotangents) + 1, bits)
+        right_cotangent, right_cosecant = self.halve_often(0, 0, bits)
+        low = (90 * right_cotangent << bits) // cosecant
+        return low, (90 * right_cosecant << bits) // cotangent + 1
+
+    def halve_often(self, low, high, bits):
+        """Takes bounds on an angle's cotangent, and halves the angle bits / 2 times. Returns a
+        lower bound on its cotangent then, and an upper bound on its cosecant."""
+        one_squared = 1 << 2 * bits
+        for _ in range(bits // 2):
+            self.spend(high.bit_length())
+            # cot(a / 2) is cot(a) + csc(a), which grows as cot(a) does.
+            low += isqrt(low * low + one_squared)
+            high += isqrt(high * high + one_squared) + 1
+        return low, isqrt(high * high + one_squared) + 1
+
 
 def small_square_part(n):
     """Returns s and r with n = s * s * r. A square that's missed only makes a radicand longer."""
@@ -243,3 +268,8 @@ def bounds(radicands, a, bits):
 def root_bounds(radicands, a, bits):
     calculation, x = Calculation(radicands), decode(a)
     return tighten(bits, lambda working_bits: calculation.enclose_root(x, working_bits, {}))
+
+
+def angle_bounds(radicands, x, y, bits):
+    calculation, across, up = Calculation(radicands), decode(x), decode(y)
+    return tighten(bits, lambda working_bits: calculation.enclose_angle(across, up, working_bits))

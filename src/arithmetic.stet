@@ -36,6 +36,10 @@ pub port Arithmetic {
 
   // The same for the square root of `a`, which can't be negative. The tower needn't have that root.
   root_bounds(radicands: [Number], a: Number, bits: Size) readonly -> Bounds fails TooMuchWork
+
+  // The same for the degrees from the x axis to the point (x, y), where y is positive.
+  angle_bounds(radicands: [Number], x: Number, y: Number, bits: Size) readonly -> Bounds
+    fails TooMuchWork
 }
 
 pub data Bounds { low: Integer, high: Integer } where low.compare(high) <= 0

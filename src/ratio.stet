@@ -31,6 +31,10 @@ fn parse_digits(text: Str) -> Integer? {
 
 pub fn Ratio.negated(self) -> Ratio { Ratio { ..self, numerator: @numerator.neg() } }
 
+pub fn Ratio.of(self, n: Integer, rounding: Round) -> Integer {
+  n.mul(@numerator).div_rounded(@denominator, rounding) else panic("a denominator is positive")
+}
+
 pub fn Ratio.number(self) -> Number {
   Arithmetic.divide([], Number.whole(@numerator), Number.whole(@denominator))
 }

@@ -37,6 +37,11 @@ pub fn Tower.root_bounds(self, a: Number, bits: Size) -> Bounds {
   Arithmetic.root_bounds(@radicands, a, bits)
 }
 
+// The same for the degrees from the x axis to the point (x, y), where y is positive.
+pub fn Tower.angle_bounds(self, x: Number, y: Number, bits: Size) -> Bounds {
+  Arithmetic.angle_bounds(@radicands, x, y, bits)
+}
+
 // Only a number's form can show that it's zero. Any other is enclosed more and more tightly, until
 // zero is outside its bounds.
 pub fn Tower.sign(self, a: Number) -> Sign {

@@ -1,0 +1,100 @@
+// Angles, and their multiples. An angle is held as a direction, and adding two multiplies their
+// directions as complex numbers, so "a third of" can be checked with no trigonometry.
+import big { Integer, Nat }
+import ./arithmetic { Bounds, Number }
+import ./geometry { Point }
+import ./ratio { Ratio }
+import ./tower { Tower }
+
+// `factor` times the turn from the x axis to `direction`, which is from 0° to 180°.
+pub type Angle { direction: Point, factor: Ratio }
+
+// The opening between two steps, neither of which may be zero.
+pub fn Angle.between(tower: Tower, u: Point, v: Point, take factor: Ratio) -> Angle {
+  direction = Point { x: geometry.dot(tower, u, v), y: tower.abs(geometry.cross(tower, u, v)) }
+  Angle { direction, factor }
+}
+
+pub fn Angle.degrees(amount: Ratio) -> Angle {
+  Angle {
+    direction: on_axis(-1),
+    factor: Ratio { ..amount, denominator: amount.denominator.mul_int(180) },
+  }
+}
+
+fn on_axis(x: Int) -> Point { Point { x: Number.from_int(x), y: Number.from_int(0) } }
+
+pub fn Angle.is_zero(self, tower: Tower) -> Bool {
+  @factor.numerator.is_zero() or (@direction.y.is_zero() and tower.sign(@direction.x) == :positive)
+}
+
+// Returns bounds on the angle in degrees, times 2^bits.
+pub fn Angle.bounds(self, tower: Tower, bits: Size) -> Bounds {
+  if @is_zero(tower) {
+    return Bounds { low: Integer.from_int(0), high: Integer.from_int(0) }
+  }
+
+  straight = Integer.from_int(180).shl(bits)
+  unscaled = if @direction.y.is_zero() {
+    Bounds { low: straight, high: straight }
+  } else {
+    tower.angle_bounds(@direction.x, @direction.y, bits)
+  }
+
+  Bounds { low: @factor.of(unscaled.low, :floor), high: @factor.of(unscaled.high, :ceiling) }
+}
+
+// Clears the fractions, and compares a whole number of each angle.
+pub fn are_equal(tower: Tower, a: Angle, b: Angle) -> Bool {
+  if a.is_zero(tower) or b.is_zero(tower) { return a.is_zero(tower) and b.is_zero(tower) }
+  a_count = a.factor.numerator.mul(b.factor.denominator).magnitude
+  b_count = b.factor.numerator.mul(a.factor.denominator).magnitude
+  common = a_count.gcd(b_count)
+  first = repeated(tower, a.direction, divided(a_count, common))
+  second = repeated(tower, b.direction, divided(b_count, common))
+  first.half_turns == second.half_turns
+    and geometry.cross(tower, first.direction, second.direction).is_zero()
+}
+
+fn divided(n: Nat, divisor: Nat) -> Nat {
+  (n.div_rem(divisor) else panic("neither factor is zero")).quotient
+}
+
+// Some half turns, and then less than one more. Counting them keeps 400° apart from 40°.
+data Turn { half_turns: Integer, direction: Point }
+
+// `direction` stands for less than a full turn.
+fn Turn.new(tower: Tower, half_turns: Integer, take direction: Point) -> Turn {
+  match tower.sign(direction.y) {
+    :positive => Turn { half_turns, direction }
+    :negative => Turn {
+      half_turns: half_turns.add_int(1),
+      direction: Point { x: direction.x.negated(), y: direction.y.negated() },
+    }
+    :zero => {
+      extra = if tower.sign(direction.x) == :negative { 1 } else { 0 }
+      Turn { half_turns: half_turns.add_int(extra), direction: on_axis(1) }
+    }
+  }
+}
+
+fn Turn.plus(self, tower: Tower, other: Turn) -> Turn {
+  (u, v) = (@direction, other.direction)
+  product = Point {
+    x: tower.multiply(u.x, v.x).minus(tower.multiply(u.y, v.y)),
+    y: tower.multiply(u.x, v.y).plus(tower.multiply(u.y, v.x)),
+  }
+
+  Turn(tower, @half_turns.add(other.half_turns), product)
+}
+
+fn repeated(tower: Tower, direction: Point, count: Nat) -> Turn {
+  once = Turn(tower, Integer.from_int(0), direction)
+  var total = Turn { half_turns: Integer.from_int(0), direction: on_axis(1) }
+  for bit in reverse 0..count.bit_length() {
+    total = total.plus(tower, total)
+    if count.has_bit(bit) { total = total.plus(tower, once) }
+  }
+
+  total
+}

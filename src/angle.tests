@@ -1,0 +1,53 @@
+import ./estimate
+
+fn at(x: Int, y: Int) -> Point { Point { x: Number.from_int(x), y: Number.from_int(y) } }
+
+fn from_axis(toward: Point, times: Int) -> Angle {
+  Angle.between(Tower.new(), at(1, 0), toward, Ratio.whole(times))
+}
+
+table Compass | x: Int | y: Int | degrees: Int {
+  east        | 2      | 0      | 0
+  north_east  | 3      | 3      | 45
+  north       | 0      | 1      | 90
+  north_west  | -1     | 1      | 135
+  west        | -5     | 0      | 180
+  south_east  | 1      | -1     | 45
+}
+
+test "multiples of two angles are equal just when their degrees are" {
+  for a in Compass.all {
+    for b in Compass.all {
+      for (a_times, b_times) in [(1, 1), (2, 1), (3, 1), (9, 1), (3, 4), (6, 4), (0, 1)] {
+        expect are_equal(
+          Tower.new(),
+          from_axis(at(a.x, a.y), a_times),
+          from_axis(at(b.x, b.y), b_times),
+        ) == (a.degrees * a_times == b.degrees * b_times)
+      }
+    }
+  }
+}
+
+test "whole turns aren't forgotten" {
+  nine_eighths = from_axis(at(1, 1), 9)
+  expect are_equal(Tower.new(), nine_eighths, Angle.degrees(Ratio.whole(405)))
+  expect not are_equal(Tower.new(), nine_eighths, Angle.degrees(Ratio.whole(each(45, 225, 765))))
+}
+
+test "the bounds on a known angle hold it, and are tight" {
+  way = each(Compass.all)
+  bounds = from_axis(at(way.x, way.y), 1).bounds(Tower.new(), 500)
+  exact = Integer.from_int(way.degrees).shl(500)
+  expect bounds.low.compare(exact) <= 0 <= bounds.high.compare(exact)
+  expect bounds.high.sub(bounds.low).compare(Integer.from_int(2)) <= 0
+}
+
+type Height = Int where 1 <= it <= 1_000_000_000_000
+
+test "an angle's size agrees with atan2" (x: i32, y: Height) {
+  size = estimate.sharpen(bits => from_axis(at(x, y), 1).bounds(Tower.new(), bits))
+  degrees =
+    size.bounds.low.divide_to_float(Integer.from_int(1).shl(size.bits)) else panic("it fits")
+  expect (degrees / F64(y).atan2(F64(x)).to_degrees() - 1.0).abs() < 1e-11
+}
