@@ -1,9 +1,9 @@
 // Checks a whole worksheet: draws its figure, and then judges each claim about it.
 import ./arithmetic { TooMuchWork }
 import ./figure { Figure, Stop }
-import ./meaning
+import ./meaning { NoDirection }
 import ./verdict { Verdict }
-import ./worksheet { Claim, Worksheet }
+import ./worksheet { Claim, Mistake, Worksheet }
 
 pub type Outcome {
   pub readonly drawn: Figure,
@@ -29,7 +29,16 @@ pub fn check(sheet: Worksheet) -> Outcome {
 }
 
 fn rule_on(drawn: Figure, about: Claim) -> Verdict {
-  comparison = meaning.comparison(drawn, about.statement) catch TooMuchWork(_) { return :undecided }
+  comparison = meaning.comparison(drawn, about.statement) catch e {
+    match e {
+      TooMuchWork(_) => return :undecided
+      NoDirection(ends) => fail Mistake {
+        line_number: about.line_number,
+        message: "{ends.start} and {ends.end} are the same point, so they don't fix a direction",
+      }
+    }
+  }
+
   verdict.judge(drawn.tower, comparison)
 }
 

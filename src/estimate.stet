@@ -12,11 +12,12 @@ pub data Estimate { bounds: Bounds, bits: Size }
 pub fn Estimate.is_positive(self) -> Bool { @bounds.low.sign() > 0 }
 pub fn Estimate.is_negative(self) -> Bool { @bounds.high.sign() < 0 }
 
+pub fn Estimate.excludes_zero(self) -> Bool { @is_positive() or @is_negative() }
+
 // Says whether zero is ruled out, and the bounds agree to well past the digits that are shown.
 pub fn Estimate.is_sharp(self) -> Bool {
   width = @bounds.high.sub(@bounds.low).magnitude
-  (@is_positive() or @is_negative())
-    and width.bit_length() + 40 <= @bounds.low.magnitude.bit_length()
+  @excludes_zero() and width.bit_length() + 40 <= @bounds.low.magnitude.bit_length()
 }
 
 // Asks for more and more bits until the bounds are sharp. If the number is zero, that goes on until

@@ -3,7 +3,8 @@
 import scan { Scanner }
 import ./ratio { Ratio }
 import ./worksheet {
-  Action, Choice, Claim, Length, Meeting, Mistake, Segment, Statement, Step, Worksheet,
+  Action, Choice, Claim, Corner, Length, Meeting, Mistake, Opening, Segment, Statement, Step,
+  Worksheet,
 }
 
 const lower_case = ascii_set_where(c => c is 'a'..='z')
@@ -128,9 +129,16 @@ fn Names.read_claim(self, edit input: Scanner, line_number: Int) -> Claim {
   Claim { line_number, text: input.text_since(start).words().list().join(" "), statement }
 }
 
-// AB = CD, AB = 2 CD or AB = 5
+// AB = 2 CD, AB = 5, angle ABC = 1/3 angle DEF or angle ABC = 60
 fn Names.read_statement(self, edit input: Scanner) -> Statement {
-  first = Length { factor: read_factor(edit input), segment: @read_segment(edit input) }
+  factor = read_factor(edit input)
+  if eat(edit input, "angle") {
+    opening = Opening { factor, corner: @read_corner(edit input) }
+    input.expect_token("=")
+    return :equal_angles(opening, @read_opening(edit input))
+  }
+
+  first = Length { factor, segment: @read_segment(edit input) }
   input.expect_token("=")
   :equal_lengths(first, @read_length(edit input))
 }
@@ -140,6 +148,24 @@ fn Names.read_length(self, edit input: Scanner) -> Length {
   factor = read_factor(edit input)
   if has_number and input.skip_to_token() is none { return Length { factor, segment: none } }
   Length { factor, segment: @read_segment(edit input) }
+}
+
+fn Names.read_opening(self, edit input: Scanner) -> Opening {
+  has_number = is_at_number(edit input)
+  factor = read_factor(edit input)
+  if eat(edit input, "angle") { return Opening { factor, corner: @read_corner(edit input) } }
+  if not has_number {
+    fail input.error("expected an angle, or a number of degrees")
+  }
+
+  _ = input.eat_token("°") or eat(edit input, "degrees")
+  Opening { factor, corner: none }
+}
+
+fn Names.read_corner(self, edit input: Scanner) -> Corner {
+  start = @read_known_point(edit input)
+  vertex = @read_known_point(edit input)
+  Corner { start, vertex, end: @read_known_point(edit input) }
 }
 
 fn Names.read_curve(self, edit input: Scanner) -> Text {

@@ -64,3 +64,14 @@ test "a claim compares a length with another, or with a number" {
   expect read("{start}claim  AB'  =\t1 # I think").claims[0].text == "AB' = 1"
   expect complaint("claim AB' =").ends_with("expected a point, such as A, B2 or C'")
 }
+
+test "a claim compares an angle with another, or with degrees" {
+  corner = Corner { start: "A", vertex: "B'", end: "A" }
+  once = Opening { factor: Ratio.whole(1), corner }
+  expect statement_of("3 angle AB'A = angle AB'A")
+    == :equal_angles(Opening { factor: Ratio.whole(3), corner }, once)
+  expect statement_of("angle AB'A = {each("60", "60°", "60 degrees")}")
+    == :equal_angles(once, Opening { factor: Ratio.whole(60), corner: none })
+  expect complaint("claim angle AB'A = AB'").ends_with("expected an angle, or a number of degrees")
+  expect complaint("claim AB' = 60°").ends_with("expected a point, such as A, B2 or C'")
+}

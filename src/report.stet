@@ -61,6 +61,10 @@ fn how_far(statement: Statement, miss: Miss) -> Text {
       way = if miss.gap.is_positive() { "long" } else { "short" }
       "The first length is {first}, which is too {way} by {gap}"
     }
+    :equal_angles(_, _) => {
+      way = if miss.gap.is_positive() { "wide" } else { "narrow" }
+      "The first angle is {first} degrees, which is too {way} by {gap} degrees"
+    }
   }
 }
 

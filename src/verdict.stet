@@ -1,11 +1,12 @@
 // Decides whether two quantities are equal. Equality is shown only by their exact forms, and a miss
 // only by bounds that leave out zero, so neither can come from rounding.
-import ./arithmetic { Bounds, Number }
+import ./angle { Angle }
+import ./arithmetic { Bounds, Number, TooMuchWork }
 import ./estimate { Estimate }
 import ./tower { Tower }
 
 // Two lengths are given by their squares.
-pub type Comparison = lengths(Number, Number)
+pub type Comparison = lengths(Number, Number) | angles(Angle, Angle)
 
 pub type Verdict = confirmed | missed(Miss) | undecided
 
@@ -14,17 +15,29 @@ pub data Miss { gap: Estimate, first: Estimate? }
 
 pub fn judge(tower: Tower, comparison: Comparison) -> Verdict {
   {
-    if is_exactly_equal(comparison) { return :confirmed }
+    if not is_plainly_apart(tower, comparison) and is_shown_equal(tower, comparison) {
+      return :confirmed
+    }
+
     gap = estimate.sharpen(bits => gap_bounds(tower, comparison, bits))
     Verdict.missed(Miss { gap, first: measure_first(tower, comparison) })
-  } catch arithmetic.TooMuchWork(_) {
+  } catch TooMuchWork(_) {
     :undecided
   }
 }
 
-fn is_exactly_equal(comparison: Comparison) -> Bool {
+// An angle such as 51.4286° would take an enormous exact calculation, so bounds get the first try.
+fn is_plainly_apart(tower: Tower, comparison: Comparison) -> Bool {
+  bits = 256
+  comparison is :angles(_, _)
+    and Estimate { bounds: gap_bounds(tower, comparison, bits), bits }.excludes_zero()
+}
+
+// False doesn't mean that they differ, since the calculation may have been given up.
+fn is_shown_equal(tower: Tower, comparison: Comparison) -> Bool {
   match comparison {
     :lengths(first, second) => first == second
+    :angles(first, second) => angle.are_equal(tower, first, second) catch TooMuchWork(_) { false }
   }
 }
 
@@ -32,6 +45,7 @@ fn gap_bounds(tower: Tower, comparison: Comparison, bits: Size) -> Bounds {
   match comparison {
     :lengths(first, second) =>
       difference(tower.root_bounds(first, bits), tower.root_bounds(second, bits))
+    :angles(first, second) => difference(first.bounds(tower, bits), second.bounds(tower, bits))
   }
 }
 
@@ -43,6 +57,9 @@ fn measure_first(tower: Tower, comparison: Comparison) -> Estimate? {
   match comparison {
     :lengths(first, _) => {
       if first.is_zero() { none } else { estimate.sharpen(bits => tower.root_bounds(first, bits)) }
+    }
+    :angles(first, _) => {
+      if first.is_zero(tower) { none } else { estimate.sharpen(bits => first.bounds(tower, bits)) }
     }
   }
 }

@@ -27,7 +27,13 @@ pub type Choice = upper | lower | left | right | nearer(Text) | farther(Text) | 
 // `text` is the claim in the child's own words.
 pub data Claim { line_number: Int, text: Text, statement: Statement }
 
-pub type Statement = equal_lengths(Length, Length)
+pub type Statement = equal_lengths(Length, Length) | equal_angles(Opening, Opening)
 
 // A multiple of a segment's length, or with no segment a plain number.
 pub data Length { factor: Ratio, segment: Segment? }
+
+// A multiple of a corner's angle, or with no corner a number of degrees.
+pub data Opening { factor: Ratio, corner: Corner? }
+
+// The names of three points, as in angle ABC, whose vertex is B.
+pub data Corner { start: Text, vertex: Text, end: Text }

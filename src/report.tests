@@ -1,0 +1,51 @@
+import ./reader
+
+// ABC is an equilateral triangle, and D is C's mirror image. M is the middle of AB.
+const figure_lines = """
+  given A = (0, 0)
+  given B = (2, 0)
+  circle c center A through B
+  circle d center B through A
+  point C where c meets d, upper
+  point D where c meets d, lower
+  line AB
+  line CD
+  point M where AB meets CD
+  """
+
+// Returns what the report says of one claim.
+fn said_of(words: Str) -> Text {
+  outcome = check.check(reader.read("{figure_lines}\nclaim {words}"))
+  ruling_line(outcome.rulings[0], outcome).trim_prefix("{words}: ")
+}
+
+test "true claims about angles are confirmed" {
+  words = each(
+    "angle BAC = 60",
+    "angle CAB = angle BAD",
+    "angle ACM = 1/4 angle CAD",
+    "3 angle ABC = angle AMB",
+    "angle MAB = 0",
+  )
+
+  expect said_of(words) == "confirmed exactly."
+}
+
+test "a false claim about an angle says how far it misses" {
+  expect said_of("angle BAC = 51.4286")
+    == "misses. The first angle is about 60 degrees, which is too wide by about 8.5714 degrees."
+  expect said_of("angle MAB = angle AMB")
+    == "misses. The first angle is 0 degrees, which is too narrow by about 180 degrees."
+  expect said_of("angle BAC = 420").ends_with("too narrow by about 360 degrees.")
+}
+
+test "an angle that's wrong in its hundredth place misses" {
+  expect said_of("angle BAC = 60.{"0".repeat(99)}1")
+    .ends_with("narrow by about 1 × 10^-100 degrees.")
+}
+
+test "an angle with no arm is a mistake, and not a miss" {
+  expect said_of("angle AAB = 0") fails worksheet.Mistake(mistake)
+    and mistake.line_number == 10
+    and mistake.message == "A and A are the same point, so they don't fix a direction"
+}
