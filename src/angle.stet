@@ -15,6 +15,13 @@ pub fn Angle.between(tower: Tower, u: Point, v: Point, take factor: Ratio) -> An
   Angle { direction, factor }
 }
 
+// The smaller of the angles between two lines with these directions, which is from 0° to 90°.
+pub fn Angle.between_lines(tower: Tower, u: Point, v: Point) -> Angle {
+  var angle = Angle.between(tower, u, v, Ratio.whole(1))
+  angle.direction.x = tower.abs(angle.direction.x)
+  angle
+}
+
 pub fn Angle.degrees(amount: Ratio) -> Angle {
   Angle {
     direction: on_axis(-1),

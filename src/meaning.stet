@@ -3,8 +3,9 @@ import ./angle { Angle }
 import ./arithmetic { Number }
 import ./figure { Figure }
 import ./geometry { Point }
+import ./ratio { Ratio }
 import ./verdict { Comparison }
-import ./worksheet { Length, Opening, Statement }
+import ./worksheet { Length, Opening, Segment, Statement }
 
 // The claim speaks of the direction from one point to another, but they're the same point.
 pub data NoDirection { start: Text, end: Text }
@@ -13,7 +14,36 @@ pub fn comparison(drawn: Figure, statement: Statement) -> Comparison {
   match statement {
     :equal_lengths(first, second) => :lengths(squared(drawn, first), squared(drawn, second))
     :equal_angles(first, second) => :angles(angle_of(drawn, first), angle_of(drawn, second))
+    :parallel(first, second) => :angles(slant(drawn, first, second), Angle.degrees(Ratio.whole(0)))
+    :perpendicular(first, second) =>
+      :angles(slant(drawn, first, second), Angle.degrees(Ratio.whole(90)))
+    :same_point(start, end) => against_zero(drawn.length_squared(Segment { start, end }))
+    :midpoint(point, segment) =>
+      against_zero(squared_from_middle(drawn, drawn.position(point), segment))
+    :on_line(point, segment) =>
+      against_zero(squared_from_line(drawn, drawn.position(point), segment))
+    :on_circle(point, name) => {
+      :circle(circle) = drawn.curve(name) else panic("only a circle has a lower-case name")
+      from_center = geometry.distance_squared(drawn.tower, circle.center, drawn.position(point))
+      :lengths(from_center, circle.radius_squared)
+    }
   }
+}
+
+fn against_zero(take distance_squared: Number) -> Comparison {
+  :lengths(distance_squared, Number.from_int(0))
+}
+
+fn squared_from_middle(drawn: Figure, point: Point, segment: Segment) -> Number {
+  half = drawn.tower.divide(Number.from_int(1), Number.from_int(2))
+  ends = drawn.position(segment.start).plus(drawn.position(segment.end))
+  geometry.distance_squared(drawn.tower, point, geometry.scaled(drawn.tower, ends, half))
+}
+
+fn squared_from_line(drawn: Figure, point: Point, segment: Segment) -> Number {
+  along = direction(drawn, segment.start, segment.end)
+  area = geometry.cross(drawn.tower, along, point.minus(drawn.position(segment.start)))
+  drawn.tower.divide(drawn.tower.square(area), drawn.length_squared(segment))
 }
 
 fn squared(drawn: Figure, length: Length) -> Number {
@@ -29,6 +59,14 @@ fn angle_of(drawn: Figure, opening: Opening) -> Angle {
     direction(drawn, corner.vertex, corner.start),
     direction(drawn, corner.vertex, corner.end),
     opening.factor,
+  )
+}
+
+fn slant(drawn: Figure, first: Segment, second: Segment) -> Angle {
+  Angle.between_lines(
+    drawn.tower,
+    direction(drawn, first.start, first.end),
+    direction(drawn, second.start, second.end),
   )
 }
 

@@ -76,7 +76,7 @@ fn Names.read_circle(edit self, edit input: Scanner) -> Action {
   name = read_circle_name(edit input) else fail input.error("expected a name, such as c or c2")
   if @circles.has(name) { fail input.error("there's already a circle {name}") }
   if not (eat(edit input, "center") or eat(edit input, "centre")) {
-    fail input.error("expected \"center\"")
+    fail input.error("expected `center`")
   }
 
   center = @read_known_point(edit input)
@@ -85,7 +85,7 @@ fn Names.read_circle(edit self, edit input: Scanner) -> Action {
   } else if eat(edit input, "radius") {
     @read_segment(edit input)
   } else {
-    fail input.error("expected \"through\" or \"radius\"")
+    fail input.error("expected `through` or `radius`")
   }
 
   _ = @circles.add(name)
@@ -129,8 +129,8 @@ fn Names.read_claim(self, edit input: Scanner, line_number: Int) -> Claim {
   Claim { line_number, text: input.text_since(start).words().list().join(" "), statement }
 }
 
-// AB = 2 CD, AB = 5, angle ABC = 1/3 angle DEF or angle ABC = 60
 fn Names.read_statement(self, edit input: Scanner) -> Statement {
+  has_number = is_at_number(edit input)
   factor = read_factor(edit input)
   if eat(edit input, "angle") {
     opening = Opening { factor, corner: @read_corner(edit input) }
@@ -138,9 +138,44 @@ fn Names.read_statement(self, edit input: Scanner) -> Statement {
     return :equal_angles(opening, @read_opening(edit input))
   }
 
-  first = Length { factor, segment: @read_segment(edit input) }
-  input.expect_token("=")
-  :equal_lengths(first, @read_length(edit input))
+  start = @read_known_point(edit input)
+  if not has_number and not is_at_point(edit input) { return @read_about_point(edit input, start) }
+
+  segment = Segment { start, end: @read_known_point(edit input) }
+  if input.eat_token("=") {
+    return :equal_lengths(Length { factor, segment }, @read_length(edit input))
+  }
+
+  if has_number { fail input.error("expected `=`") }
+  @read_about_directions(edit input, segment)
+}
+
+// What follows P in P = Q, P is on c, P is on AB or P is the midpoint of AB.
+fn Names.read_about_point(self, edit input: Scanner, point: Str) -> Statement {
+  if input.eat_token("=") { return :same_point(point, @read_known_point(edit input)) }
+  _ = eat(edit input, "is")
+  if eat(edit input, "on") {
+    if @read_known_circle(edit input) is some(circle) { return :on_circle(point, circle) }
+    return :on_line(point, @read_segment(edit input))
+  }
+
+  _ = eat(edit input, "the")
+  if not eat(edit input, "midpoint") { fail input.error("expected `=`, `on` or `midpoint`") }
+  _ = eat(edit input, "of")
+  :midpoint(point, @read_segment(edit input))
+}
+
+// What follows AB in AB is parallel to CD or AB is perpendicular to CD.
+fn Names.read_about_directions(self, edit input: Scanner, first: Segment) -> Statement {
+  _ = eat(edit input, "is")
+  is_parallel = eat(edit input, "parallel")
+  if not is_parallel and not eat(edit input, "perpendicular") {
+    fail input.error("expected `=`, `parallel` or `perpendicular`")
+  }
+
+  _ = eat(edit input, "to")
+  second = @read_segment(edit input)
+  if is_parallel { :parallel(first, second) } else { :perpendicular(first, second) }
 }
 
 fn Names.read_length(self, edit input: Scanner) -> Length {
@@ -169,13 +204,16 @@ fn Names.read_corner(self, edit input: Scanner) -> Corner {
 }
 
 fn Names.read_curve(self, edit input: Scanner) -> Text {
-  if read_circle_name(edit input) is some(name) {
-    if not @circles.has(name) { fail input.error("no circle {name} has been drawn yet") }
-    return name
-  }
-
+  if @read_known_circle(edit input) is some(circle) { return circle }
   name = @read_segment(edit input).name()
   @lines.get(name) else fail input.error("no line {name} has been drawn yet")
+}
+
+// Returns none if what comes next isn't a circle's name at all.
+fn Names.read_known_circle(self, edit input: Scanner) -> Text? {
+  name = try read_circle_name(edit input)
+  if not @circles.has(name) { fail input.error("no circle {name} has been drawn yet") }
+  name
 }
 
 fn Names.read_segment(self, edit input: Scanner) -> Segment {
@@ -195,11 +233,11 @@ fn Names.read_new_point(self, edit input: Scanner) -> Text {
   name
 }
 
+fn is_at_point(edit input: Scanner) -> Bool { input.skip_to_token() is some('A'..='Z') }
+
 // A name has just one capital, so that AB' can be split into A and B'.
 fn read_point_name(edit input: Scanner) -> Text {
-  if input.skip_to_token() is not some('A'..='Z') {
-    fail input.error("expected a point, such as A, B2 or C'")
-  }
+  if not is_at_point(edit input) { fail input.error("expected a point, such as A, B2 or C'") }
 
   start = input.offset()
   _ = input.next()
@@ -232,5 +270,5 @@ fn read_number(edit input: Scanner) -> Ratio {
 fn eat(edit input: Scanner, word: Str) -> Bool { input.eat_keyword(word, lower_case) }
 
 fn expect_word(edit input: Scanner, word: Str) {
-  if not eat(edit input, word) { fail input.error("expected \"{word}\"") }
+  if not eat(edit input, word) { fail input.error("expected `{word}`") }
 }

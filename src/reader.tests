@@ -46,7 +46,7 @@ test "a mistake says where it is and what was expected" {
   expect complaint("given C = (1/0, 1)")
     == `5: after "given C = (": expected a number, such as 3, 0.75 or 2/3`
   expect complaint("circle c2 center A").ends_with("there's already a circle c2")
-  expect complaint("circle d center A").ends_with(`expected "through" or "radius"`)
+  expect complaint("circle d center A").ends_with("expected `through` or `radius`")
   expect complaint("point C where c2 meets d").ends_with("no circle d has been drawn yet")
   expect complaint("point C where c2 meets AA").ends_with("no line AA has been drawn yet")
   expect complaint("point C where c2 meets AB', not C").ends_with("there's no point C yet")
@@ -74,4 +74,15 @@ test "a claim compares an angle with another, or with degrees" {
     == :equal_angles(once, Opening { factor: Ratio.whole(60), corner: none })
   expect complaint("claim angle AB'A = AB'").ends_with("expected an angle, or a number of degrees")
   expect complaint("claim AB' = 60°").ends_with("expected a point, such as A, B2 or C'")
+}
+
+test "the other claims are read, with or without their small words" {
+  segment = Segment { start: "A", end: "B'" }
+  expect statement_of("A = B'") == :same_point("A", "B'")
+  expect statement_of(each("A is on c2", "A on c2")) == :on_circle("A", "c2")
+  expect statement_of("A is on AB'") == :on_line("A", segment)
+  expect statement_of(each("A is the midpoint of AB'", "A midpoint AB'")) == :midpoint("A", segment)
+  expect statement_of("AB' is parallel to AB'") == :parallel(segment, segment)
+  expect statement_of("AB' perpendicular AB'") == :perpendicular(segment, segment)
+  expect complaint("claim 2 AB' parallel AB'").ends_with("expected `=`")
 }

@@ -65,6 +65,14 @@ fn how_far(statement: Statement, miss: Miss) -> Text {
       way = if miss.gap.is_positive() { "wide" } else { "narrow" }
       "The first angle is {first} degrees, which is too {way} by {gap} degrees"
     }
+    :parallel(_, _) => "The lines are {gap} degrees from parallel"
+    :perpendicular(_, _) => "The lines are {gap} degrees from a right angle"
+    :same_point(_, _) => "The points are {gap} apart"
+    :midpoint(point, _) => "{point} is {gap} from the midpoint"
+    :on_line(point, _) => "{point} is {gap} from the line"
+    :on_circle(point, _) => {
+      "{point} is {gap} {if miss.gap.is_positive() { "outside" } else { "inside" }} the circle"
+    }
   }
 }
 

@@ -11,6 +11,7 @@ const figure_lines = """
   line AB
   line CD
   point M where AB meets CD
+  given E = (5, 0)
   """
 
 // Returns what the report says of one claim.
@@ -46,6 +47,37 @@ test "an angle that's wrong in its hundredth place misses" {
 
 test "an angle with no arm is a mistake, and not a miss" {
   expect said_of("angle AAB = 0") fails worksheet.Mistake(mistake)
-    and mistake.line_number == 10
+    and mistake.line_number == 11
     and mistake.message == "A and A are the same point, so they don't fix a direction"
+}
+
+test "true claims about points and lines are confirmed" {
+  words = each(
+    "AC is parallel to DB",
+    "AC is parallel to BD",
+    "AM is parallel to MB",
+    "AB is perpendicular to CD",
+    "M is the midpoint of CD",
+    "B is on AM",
+    "D is on c",
+    "M = M",
+  )
+
+  expect said_of(words) == "confirmed exactly."
+}
+
+test "a false claim about points and lines says how far it misses" {
+  for (words, how) in [
+    ("BA is parallel to AC", "The lines are about 60 degrees from parallel"),
+    ("BA is perpendicular to AC", "The lines are about 30 degrees from a right angle"),
+    ("C is the midpoint of AB", "C is about 1.73205 from the midpoint"),
+    ("M is on AC", "M is about 0.866025 from the line"),
+    ("M is on c", "M is about 1 inside the circle"),
+    ("E is on c", "E is about 3 outside the circle"),
+    ("C = D", "The points are about 3.4641 apart"),
+  ] {
+    expect said_of(words) == "misses. {how}."
+  }
+
+  expect said_of(each("A is on MM", "AB is parallel to CC")) fails worksheet.Mistake { .. }
 }

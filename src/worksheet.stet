@@ -27,7 +27,15 @@ pub type Choice = upper | lower | left | right | nearer(Text) | farther(Text) | 
 // `text` is the claim in the child's own words.
 pub data Claim { line_number: Int, text: Text, statement: Statement }
 
-pub type Statement = equal_lengths(Length, Length) | equal_angles(Opening, Opening)
+pub type Statement =
+  | equal_lengths(Length, Length)
+  | equal_angles(Opening, Opening)
+  | parallel(Segment, Segment)
+  | perpendicular(Segment, Segment)
+  | same_point(Text, Text)
+  | midpoint(point: Text, Segment)
+  | on_line(point: Text, Segment)
+  | on_circle(point: Text, circle: Text)
 
 // A multiple of a segment's length, or with no segment a plain number.
 pub data Length { factor: Ratio, segment: Segment? }
