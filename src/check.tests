@@ -39,3 +39,63 @@ test "a claim that takes too much work is undecided, and hides no miss" {
   expect outcome_of(text + "claim AB = 1").conclusion() == :undecided
   expect outcome_of(text + "claim AB = 2").conclusion() == :incorrect
 }
+
+const triangle: [u8] = embed "../examples/triangle.txt"
+const pentagon: [u8] = embed "../examples/pentagon.txt"
+const seventeen: [u8] = embed "../examples/seventeen.txt"
+const durer: [u8] = embed "../examples/durer.txt"
+
+test "the classical constructions are confirmed" {
+  expect outcome_of(each(triangle, pentagon, seventeen).utf8_lossy()).conclusion() == :correct
+}
+
+test "the 17-gon's roots nest four deep" {
+  drawn = outcome_of(seventeen.utf8_lossy()).drawn
+  expect drawn.tower.nesting(drawn.position("P").y) == 4
+}
+
+test "Dürer's pentagon has equal sides, but its base angle is 108° 21′ 58\u{2033}" {
+  [sides, corner] = outcome_of(durer.utf8_lossy()).rulings else panic("it has two claims")
+  expect sides.verdict == :confirmed
+  expect corner.verdict is :missed(miss) and miss.gap.size_text() == "0.36612"
+}
+
+// Draws the bisector of the angle at `vertex`, as the line from there to the point `vertex`2.
+fn bisector(vertex: Str, arm: Str, other_arm: Str) -> Text {
+  name = vertex.lower_ascii()
+  """
+    circle {name} center {vertex} through {arm}
+    point {vertex}1 where {name} meets {vertex}{other_arm}, nearer {other_arm}
+    circle {name}1 center {vertex}1 through {vertex}
+    circle {name}2 center {arm} through {vertex}
+    point {vertex}2 where {name}1 meets {name}2, not {vertex}
+    line {vertex}{vertex}2
+
+    """
+}
+
+type Across = Int where -30 <= it <= 30
+type Up = Int where 1 <= it <= 30
+
+test "any triangle's angle bisectors meet in one point" (base: Up, x: Across, y: Up) {
+  text =
+    "given A = (0, 0)\ngiven B = ({base}, 0)\ngiven C = ({x}, {y})\nline AB\nline BC\nline CA\n"
+      + bisector("A", "B", "C")
+      + bisector("B", "C", "A")
+      + bisector("C", "A", "B")
+      + "point P where AA2 meets BB2\npoint Q where BB2 meets CC2\n"
+      + "claim P = Q\nclaim angle BAP = 1/2 angle BAC\n"
+
+  expect outcome_of(text).conclusion() == :correct
+}
+
+test "a damaged worksheet is checked or refused, and never crashes" (position: u16, new_byte: u8?) {
+  var bytes = copy durer
+  index = Int(position) % bytes.size
+  if new_byte is some(byte) { bytes[index] = byte } else { bytes.truncate(index) }
+  text = bytes.utf8_lossy()
+  _ = outcome_of(text) catch mistake {
+    expect 1 <= mistake.line_number <= text.lines().size
+    return
+  }
+}
