@@ -54,7 +54,7 @@ test "the 17-gon's roots nest four deep" {
   expect drawn.tower.nesting(drawn.position("P").y) == 4
 }
 
-test "Dürer's pentagon has equal sides, but its base angle is 108° 21′ 58\u{2033}" {
+test "Dürer's pentagon has equal sides, but its base angle is 0.37° too wide" {
   [sides, corner] = outcome_of(durer.utf8_lossy()).rulings else panic("it has two claims")
   expect sides.verdict == :confirmed
   expect corner.verdict is :missed(miss) and miss.gap.size_text() == "0.36612"
