@@ -1,4 +1,4 @@
-// compass [FILE]
+// compass [--formulas] [FILE]
 //
 // Checks the construction in the named worksheet, or in standard input if there's none.
 import cli
@@ -9,7 +9,10 @@ import ./reader
 import ./report
 
 // Checks a ruler-and-compass construction exactly.
-data Options { file: cli.File? }
+data Options {
+  file: cli.File?,
+  formulas: Bool,  // write coordinates with square roots, and not as decimals
+}
 
 Options is cli.Cli { file as "FILE" }
 
@@ -38,7 +41,8 @@ fn main() -> u8 {
     return complain(not_checked, "line {mistake.line_number}: {mistake.message}")
   }
 
-  io.write_stdout(report.text(outcome)) catch e {
+  notation: report.Notation = if options.formulas { :formulas } else { :decimals }
+  io.write_stdout(report.text(outcome, notation)) catch e {
     return complain(output_lost, "the report is incomplete: {e}")
   }
 

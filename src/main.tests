@@ -72,3 +72,9 @@ test "a worksheet with no claim isn't called correct" with scenarios {
       == CommandResult { exit_code: 2, stdout: "NOT CHECKED: the worksheet has no claim.\n" }
   })
 }
+
+test "coordinates can be written exactly" with scenarios {
+  with_tool(() => {
+    expect run_command("--formulas triangle.txt").stdout.contains("  C = (1/2, √3/2)\n")
+  })
+}

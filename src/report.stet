@@ -1,14 +1,18 @@
 // Words an outcome for a parent.
-import ./arithmetic { TooMuchWork }
+import ./arithmetic { Number, TooMuchWork }
 import ./check { Outcome, Ruling }
 import ./estimate
 import ./figure { Figure, Limit, Mark }
-import ./tower
+import ./formula
+import ./tower { Tower, max_nesting }
 import ./verdict { Miss }
 import ./worksheet { Statement }
 
-pub fn text(outcome: Outcome) -> Text {
-  section("Points, to {estimate.shown_digits} digits", points(outcome.drawn))
+// How coordinates are written. It has no bearing on any verdict.
+pub type Notation = decimals | formulas
+
+pub fn text(outcome: Outcome, notation: Notation) -> Text {
+  figure_sections(outcome.drawn, notation)
     + section("Claims", outcome.rulings.map(ruling => ruling_line(ruling, outcome)))
     + "{last_line(outcome)}\n"
 }
@@ -18,10 +22,19 @@ fn section(title: Str, lines: [Text]) -> Text {
   "{title}:\n{lines.map(line => "  {line}\n").join("")}\n"
 }
 
-fn points(drawn: Figure) -> List<Text> {
+fn figure_sections(drawn: Figure, notation: Notation) -> Text {
+  lines = points(drawn, notation)
+  match notation {
+    :decimals => section("Points, to {estimate.shown_digits} digits", lines)
+    :formulas =>
+      section("Points", lines) + section("Nested roots", formula.definitions(drawn.tower))
+  }
+}
+
+fn points(drawn: Figure, notation: Notation) -> List<Text> {
   var lines = List<Text>()
   for index, mark in drawn.marks {
-    var line = located(drawn, mark)
+    var line = located(drawn.tower, mark, notation)
     if mark.is_given { line.add(", given") }
     if drawn.earlier_twin(index) is some(twin) {
       line.add(", exactly the same point as {drawn.marks[twin].name}")
@@ -33,13 +46,20 @@ fn points(drawn: Figure) -> List<Text> {
   lines
 }
 
-fn located(drawn: Figure, mark: Mark) -> Text {
+fn located(tower: Tower, mark: Mark, notation: Notation) -> Text {
   {
-    x = estimate.decimal(drawn.tower, mark.position.x)
-    y = estimate.decimal(drawn.tower, mark.position.y)
+    x = coordinate(tower, mark.position.x, notation)
+    y = coordinate(tower, mark.position.y, notation)
     "{mark.name} = ({x}, {y})"
   } catch TooMuchWork(_) {
     "{mark.name} is too much work to write in decimals"
+  }
+}
+
+fn coordinate(tower: Tower, number: Number, notation: Notation) -> Text {
+  match notation {
+    :decimals => estimate.decimal(tower, number)
+    :formulas => formula.text(tower, number)
   }
 }
 
@@ -97,7 +117,7 @@ fn last_line(outcome: Outcome) -> Text {
 
 fn needs(limit: Limit) -> Text {
   match limit {
-    :too_deep => "needs square roots nested more than {tower.max_nesting} deep"
+    :too_deep => "needs square roots nested more than {max_nesting} deep"
     :too_much_work => "needs more arithmetic than the checker can do"
   }
 }
