@@ -2,6 +2,7 @@
 import ./arithmetic { TooMuchWork }
 import ./figure { Figure, Stop }
 import ./meaning { NoDirection }
+import ./tower
 import ./verdict { Verdict }
 import ./worksheet { Claim, Mistake, Worksheet }
 
@@ -10,12 +11,20 @@ pub type Outcome {
   pub readonly stopped: Stop?,
   pub readonly rulings: List<Ruling>,
 }
+  // If the figure couldn't be finished, no claim is judged either way.
+  claim if @stopped is not none { every ruling in @rulings { ruling.verdict == :undecided } }
 
 pub data Ruling { about: Claim, verdict: Verdict }
 
 pub type Conclusion = correct | incorrect | undecided | nothing_claimed
 
 pub fn check(sheet: Worksheet) -> Outcome {
+  // Every claim gets a ruling, in order.
+  claim if succeeds { result.rulings.map(ruling => ruling.about) == sheet.claims }
+
+  // A construction whose roots nest too deeply is undecided.
+  claim if (tower.Tower.square_root failed tower.TooDeeplyNested) { succeeds and result.conclusion() == :undecided }
+
   (drawn, stopped) = figure.draw(sheet.steps)
   var rulings = List<Ruling>()
   for about in sheet.claims {
@@ -43,6 +52,15 @@ fn rule_on(drawn: Figure, about: Claim) -> Verdict {
 }
 
 pub fn Outcome.conclusion(self) -> Conclusion {
+  // A construction is correct just when it claims something, and all of that is confirmed.
+  claim (result == :correct) == (
+    @rulings.size > 0 and every ruling in @rulings { ruling.verdict == :confirmed }
+  )
+
+  // It's marked wrong just when a claim has been shown to miss.
+  claim (result == :incorrect) == any ruling in @rulings { ruling.verdict is :missed(_) }
+  claim if @stopped is not none { result == :undecided }
+
   if @rulings.any(ruling => ruling.verdict is :missed(_)) { return :incorrect }
   if @stopped is not none or @rulings.any(ruling => ruling.verdict is :undecided) {
     return :undecided

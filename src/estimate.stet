@@ -23,6 +23,8 @@ pub fn Estimate.is_sharp(self) -> Bool {
 // Asks for more and more bits until the bounds are sharp. If the number is zero, that goes on until
 // `enclose` fails.
 pub fn sharpen<E>(enclose: fn(Size) -> Bounds fails E) -> Estimate {
+  claim if succeeds { result.is_sharp() }
+
   var bits: Size = 64
   loop {
     estimate = Estimate { bounds: enclose(bits), bits }

@@ -64,6 +64,11 @@ pub fn Figure.length_squared(self, segment: Segment) -> Number {
 // Returns the place in `marks` of the first point that's exactly where this later one is.
 pub fn Figure.earlier_twin(self, index: Size) -> Size? {
   require index < @marks.size
+  claim (result is none)
+    == every earlier in 0..index { @marks[earlier].position != @marks[index].position }
+  claim if result is some(twin) {
+    twin < index and @marks[twin].position == @marks[index].position
+  }
 
   @marks[..index].find_where(mark => mark.position == @marks[index].position)
 }
@@ -96,6 +101,15 @@ fn Figure.meet(edit self, meeting: Meeting) -> Point {
 }
 
 fn Figure.pick(self, found: Crossings, choice: Choice?) -> Point {
+  // The point is one of the crossings, and of two it's never taken without a choice.
+  claim if succeeds {
+    match found {
+      :nowhere | :everywhere => false
+      :once(point) => result == point
+      :twice(first, second) => choice is not none and (result == first or result == second)
+    }
+  }
+
   match found {
     :nowhere => fail Obstacle.no_crossing
     :everywhere => fail Obstacle.same_curve
@@ -106,14 +120,13 @@ fn Figure.pick(self, found: Crossings, choice: Choice?) -> Point {
 
       point
     }
-    :twice(first, second) => match @preference(
-      choice else fail Obstacle.needs_choice,
-      first,
-      second,
-    ) {
-      :positive => first
-      :negative => second
-      :zero => fail Obstacle.unhelpful_choice
+    :twice(first, second) => {
+      made = choice else fail Obstacle.needs_choice
+      match @preference(made, first, second) {
+        :positive => first
+        :negative => second
+        :zero => fail Obstacle.unhelpful_choice
+      }
     }
   }
 }

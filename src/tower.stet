@@ -45,6 +45,8 @@ pub fn Tower.angle_bounds(self, x: Number, y: Number, bits: Size) -> Bounds {
 // Only a number's form can show that it's zero. Any other is enclosed more and more tightly, until
 // zero is outside its bounds.
 pub fn Tower.sign(self, a: Number) -> Sign {
+  claim if succeeds { (result == :zero) == a.terms.is_empty() }
+
   if a.is_zero() { return :zero }
   var bits: Size = 64
   loop {

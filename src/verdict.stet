@@ -14,6 +14,17 @@ pub type Verdict = confirmed | missed(Miss) | undecided
 pub data Miss { gap: Estimate, first: Estimate? }
 
 pub fn judge(tower: Tower, comparison: Comparison) -> Verdict {
+  // Two lengths are confirmed just when their squares have the same exact form.
+  claim if comparison is :lengths(first, second) { (result == :confirmed) == (first == second) }
+
+  // Two angles are confirmed only when the exact comparison of those angles says so.
+  claim if comparison is :angles(first, second) and result == :confirmed {
+    angle.are_equal(tower, first, second) returned true
+  }
+
+  // A miss comes with bounds on its size, and zero isn't between them.
+  claim if result is :missed(miss) { not is_within(0, miss.gap.bounds) }
+
   {
     if not is_plainly_apart(tower, comparison) and is_shown_equal(tower, comparison) {
       return :confirmed
@@ -49,7 +60,16 @@ fn gap_bounds(tower: Tower, comparison: Comparison, bits: Size) -> Bounds {
   }
 }
 
+spec fn is_within(n: Int, bounds: Bounds) -> Bool { bounds.low.value() <= n <= bounds.high.value() }
+
 fn difference(a: Bounds, b: Bounds) -> Bounds {
+  // Whatever two values are within the bounds, their difference is within the result.
+  claim every x: Int {
+    every y: Int {
+      if is_within(x, a) and is_within(y, b) { is_within(x - y, result) }
+    }
+  }
+
   Bounds { low: a.low.sub(b.high), high: a.high.sub(b.low) }
 }
 
