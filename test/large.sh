@@ -1,0 +1,37 @@
+#!/bin/sh
+# Gives the built program a very long worksheet, and one whose numbers grow without end.
+set -eu
+
+# Steps a compass around a circle 3,000 times, which ends where it began.
+{
+  echo 'given O = (0, 0)
+given P0 = (1, 0)
+circle c center O through P0
+circle c0 center P0 through O
+point P1 where c0 meets c, upper'
+  for n in $(seq 1 2999); do
+    echo "circle c$n center P$n through O
+point P$((n + 1)) where c$n meets c, not P$((n - 1))"
+  done
+  echo 'claim P3000 = P0'
+} > long
+"$PROGRAM" long > out
+grep -qF 'P3000 = (1, 0), exactly the same point as P0' out
+
+# Each round mirrors K in the line from O to the last point, which doubles an angle. That needs no
+# root, but the digits double too, so the checker has to give up.
+{
+  echo 'given O = (0, 0)
+given K = (5, 0)
+given P0 = (3, 4)
+circle c center O through K'
+  for n in $(seq 0 59); do
+    echo "circle c$n center P$n through K
+point P$((n + 1)) where c$n meets c, not K"
+  done
+  echo 'claim P60 = K'
+} > growing
+code=0
+"$PROGRAM" growing > out || code=$?
+test "$code" = 3
+grep -q '^UNDECIDED: line [0-9]* needs more arithmetic' out
