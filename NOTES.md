@@ -7,7 +7,8 @@
   construction is never marked wrong, so all of its claims are undecided.
 - **What if a construction is shallow, but its numbers are enormous?** The spec gives no limit, but
   a few dozen steps can ask for years of arithmetic. So one calculation may do only a fixed amount
-  of work, a few seconds' worth, and past that the answer is undecided.
+  of work, a few seconds' worth, and past that the answer is undecided. Numbers of some 100,000
+  digits reach that limit, and so do about 20 unrelated roots in one figure.
 
 ## Rules that must always hold
 1. A claim is confirmed only by exact calculation. A near miss never passes, however near it is.
@@ -17,3 +18,19 @@
    never are.
 5. A construction that's too deep to check is undecided, and never marked wrong.
 6. The checker never guesses which of two crossings the child meant.
+
+## Other rules
+- A decimal means exactly what's written, so 0.333 isn't a third.
+- A name has to be introduced above the line that uses it, and can't be used for a second point or
+  circle. A line may be drawn again, and AB and BA are the same line.
+- A step can only cross lines that were drawn. A claim may speak of any two points' line or length.
+- A line has no ends, so `P is on AB` doesn't say that P is between A and B.
+- A line is parallel to itself.
+- A corner's angle is from 0° to 180°, and its multiples go on past 360° without wrapping.
+- A choice that fits both crossings equally is refused. Where curves meet once, the choice is
+  ignored, unless it's a `not` that rules that point out.
+- A step that can't be done stops the check, with no verdict, and so does a claim about the
+  direction from a point to itself.
+- Nesting is counted as the checker has written a number. A root that earlier roots can write adds
+  nothing, and nor do roots that stand side by side.
+- If one claim is too much work, the others are still judged, and a miss among them still counts.
