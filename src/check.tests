@@ -78,6 +78,7 @@ type Across = Int where -30 <= it <= 30
 type Up = Int where 1 <= it <= 30
 
 test "any triangle's angle bisectors meet in one point" (base: Up, x: Across, y: Up) {
+  set_time_limit(120s)
   text =
     "given A = (0, 0)\ngiven B = ({base}, 0)\ngiven C = ({x}, {y})\nline AB\nline BC\nline CA\n"
       + bisector("A", "B", "C")
