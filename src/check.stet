@@ -12,7 +12,9 @@ pub type Outcome {
   pub readonly rulings: List<Ruling>,
 }
   // If the figure couldn't be finished, no claim is judged either way.
-  claim if @stopped is not none { every ruling in @rulings { ruling.verdict == :undecided } }
+  claim if @stopped is not none {
+    every ruling in @rulings { ruling.verdict == :undecided }
+  }
 
 pub data Ruling { about: Claim, verdict: Verdict }
 
@@ -23,7 +25,8 @@ pub fn check(sheet: Worksheet) -> Outcome {
   claim if succeeds { result.rulings.map(ruling => ruling.about) == sheet.claims }
 
   // A construction whose roots nest too deeply is undecided.
-  claim if (tower.Tower.square_root failed tower.TooDeeplyNested) { succeeds and result.conclusion() == :undecided }
+  claim (succeeds and result.conclusion() == :undecided)
+    or not tower.Tower.square_root failed tower.TooDeeplyNested
 
   (drawn, stopped) = figure.draw(sheet.steps)
   var rulings = List<Ruling>()
@@ -53,9 +56,8 @@ fn rule_on(drawn: Figure, about: Claim) -> Verdict {
 
 pub fn Outcome.conclusion(self) -> Conclusion {
   // A construction is correct just when it claims something, and all of that is confirmed.
-  claim (result == :correct) == (
-    @rulings.size > 0 and every ruling in @rulings { ruling.verdict == :confirmed }
-  )
+  claim (result == :correct)
+    == (@rulings.size > 0 and every ruling in @rulings { ruling.verdict == :confirmed })
 
   // It's marked wrong just when a claim has been shown to miss.
   claim (result == :incorrect) == any ruling in @rulings { ruling.verdict is :missed(_) }
