@@ -1,5 +1,6 @@
 // These tests run the real main, and the real Python, on a simulated machine.
 import server/scenarios { CommandResult, run_command }
+import ./samples
 
 const triangle = """
   given A = (0, 0)
@@ -63,6 +64,45 @@ test "a claim that only looks right is shown how far it misses" with scenarios {
   with_tool(() => {
     run = run_command("", input: triangle + extra)
     expect run.exit_code == 1 and run.stdout.ends_with(ending)
+  })
+}
+
+test "a construction that's too deep names its line, and judges no claim" with scenarios {
+  // The first claim is true and the second is false, and neither needs the deep point.
+  input = samples.nested(7) + "claim AB = 1\nclaim AB = 2\n"
+  ending = """
+      X6 = (7.10636, 0)
+
+    Claims:
+      AB = 1: undecided.
+      AB = 2: undecided.
+
+    UNDECIDED: line 32 needs square roots nested more than 6 deep. The construction may still be right.
+
+    """
+
+  with_tool(() => {
+    run = run_command("", input: input)
+    expect run.exit_code == 3 and run.stderr == "" and run.stdout.ends_with(ending)
+  })
+}
+
+test "a claim that's too much work says so, and the others are still judged" with scenarios {
+  huge = "AB = 1{"0".repeat(300_000)}"
+  undecided = "  {huge}: undecided. It needs more arithmetic than the checker can do.\n"
+  with_tool(() => {
+    alone = run_command("", input: "{triangle}claim {huge}")
+    expect alone.exit_code == 3
+    expect alone.stdout.ends_with("""
+        AB = BC: confirmed exactly.
+      {undecided}
+      UNDECIDED: not every claim could be checked. The construction may still be right.
+
+      """)
+
+    with_miss = run_command("", input: "{triangle}claim {huge}\nclaim AB = 2")
+    expect with_miss.exit_code == 1 and with_miss.stdout.contains(undecided)
+    expect with_miss.stdout.ends_with("\nNOT CORRECT: 1 of 3 claims missed.\n")
   })
 }
 

@@ -22,6 +22,10 @@ printf 'given A = (0, 1/3)\nclaim AA = 0\n' > in
 expect_exit 0 "$PROGRAM" in
 expect_text out 'A = (0, 0.333333), given'
 
+# A verdict that nobody could read mustn't look like one that was given.
+expect_exit 4 sh -c '"$PROGRAM" in > /dev/full'
+expect_text err 'compass: the report is incomplete: '
+
 expect_exit 2 "$PROGRAM" missing
 expect_text err 'no such file or folder'
 
