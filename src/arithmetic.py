@@ -3,6 +3,7 @@
 In here, a value is either a Fraction or a Surd.
 """
 from fractions import Fraction
+from itertools import compress, islice
 from math import gcd, isqrt, lcm
 from typing import NamedTuple
 
@@ -125,7 +126,7 @@ class Calculation:
     def divide(self, x, y):
         return self.multiply(x, self.inverse(y)) if x else ZERO
 
-    def find_square_root(self, x, root):
+    def find_square_root(self, x, root, remainders):
         """Returns a square root of x that uses no root after `root`, or None if there's none."""
         if root < 0:
             self.spend(size_in_bits(x))
@@ -134,20 +135,26 @@ class Calculation:
 
         # (c + d√r)² is c² + d²r + 2cd√r, so a number that's free of √r needs c or d to be zero.
         plain, times = split(x, root)
-        radicand = self.radicands[root]
         if not times:
-            c = self.find_square_root(plain, root - 1)
+            c = self.find_square_root(plain, root - 1, remainders)
             if c is not None:
                 return c
-            dr = self.find_square_root(self.multiply(plain, radicand), root - 1)
+
+        # What follows can double the numbers' digits, and the number of searches, for each root.
+        if remainders.rule_out_square(x, root):
+            return None
+
+        if not times:
+            radicand = self.radicands[root]
+            dr = self.find_square_root(self.multiply(plain, radicand), root - 1, remainders)
             return None if dr is None else Surd(root, ZERO, self.divide(dr, radicand))
 
         # Otherwise x's norm is the square of c² - d²r, and its plain part is c² + d²r.
-        difference = self.find_square_root(self.norm(x), root - 1)
+        difference = self.find_square_root(self.norm(x), root - 1, remainders)
         if difference is None:
             return None
         for doubled in self.add(plain, difference), self.subtract(plain, difference):
-            c = self.find_square_root(self.scale(doubled, HALF), root - 1)
+            c = self.find_square_root(self.scale(doubled, HALF), root - 1, remainders)
             if c is not None:
                 return Surd(root, c, self.divide(self.scale(times, HALF), c))
         return None
@@ -210,6 +217,75 @@ class Calculation:
         return low, isqrt(high * high + one_squared) + 1
 
 
+def sieve(limit):
+    """Returns a flag for each number from 0 up to the limit. From 2 on, it's set for a prime."""
+    flags = bytearray([1]) * limit
+    for n in range(2, isqrt(limit) + 1):
+        if flags[n]:
+            flags[n * n :: n] = bytes(len(range(n * n, limit, n)))
+    return flags
+
+
+# Each root halves the share of primes that Remainders can use, so these last for about 13 roots.
+IS_PRIME = sieve(1 << 18)
+
+# Each prime that can be used exposes about half of the numbers that aren't squares.
+PRIMES_TO_TRY = 8
+
+
+class Remainders:
+    """A quick and exact way to show that a number isn't a square. It can't show that one is.
+
+    If every radicand has a square root modulo an odd prime, and none of them is zero there, those
+    can stand in for the real roots. A square then leaves a remainder that's a square too.
+    """
+
+    def __init__(self, calculation):
+        self.calculation = calculation
+        # Modulo a prime of the form 4n + 3, the root of a square is its (n + 1)th power.
+        self.untried_primes = compress(range(3, len(IS_PRIME), 4), IS_PRIME[3::4])
+        self.found = [[] for _ in calculation.radicands]
+
+    def rule_out_square(self, x, root):
+        """Returns True only if x isn't the square of a number that uses no root after `root`."""
+        for prime, stand_ins in islice(self.usable_primes(root), PRIMES_TO_TRY):
+            remainder = self.reduce(x, prime, stand_ins)
+            if remainder and pow(remainder, prime // 2, prime) != 1:  # Euler's criterion
+                return True
+        return False
+
+    def usable_primes(self, root):
+        """Yields primes that have stand-ins for the roots up to this one, each with those."""
+        yield from self.found[root]
+        for prime in self.untried_primes:
+            stand_ins = self.find_stand_ins(prime)
+            for found in self.found[: len(stand_ins)]:
+                found.append((prime, stand_ins))
+            if root < len(stand_ins):
+                yield prime, stand_ins
+
+    def find_stand_ins(self, prime):
+        """Returns one for each root, up to the first that has none."""
+        stand_ins = []
+        for radicand in self.calculation.radicands:
+            remainder = self.reduce(radicand, prime, stand_ins)
+            candidate = pow(remainder or 0, prime // 4 + 1, prime)
+            if not remainder or candidate * candidate % prime != remainder:
+                break
+            # The power is always a square itself, so taking it every time would miss some numbers.
+            stand_ins.append(min(candidate, prime - candidate))
+        return stand_ins
+
+    def reduce(self, x, prime, stand_ins):
+        """Returns x modulo the prime, or None if that would divide by zero."""
+        if not isinstance(x, Surd):
+            self.calculation.spend(0)
+            below = x.denominator % prime
+            return x.numerator * pow(below, -1, prime) % prime if below else None
+        plain, times = (self.reduce(part, prime, stand_ins) for part in (x.plain, x.times))
+        return None if None in (plain, times) else (plain + times * stand_ins[x.root]) % prime
+
+
 def small_square_part(n):
     """Returns s and r with n = s * s * r. A square that's missed only makes a radicand longer."""
     whole = isqrt(n)
@@ -251,7 +327,8 @@ def divide(radicands, a, b):
 
 
 def find_square_root(radicands, a):
-    found = Calculation(radicands).find_square_root(decode(a), len(radicands) - 1)
+    calculation = Calculation(radicands)
+    found = calculation.find_square_root(decode(a), len(radicands) - 1, Remainders(calculation))
     return None if found is None else encode(found)
 
 

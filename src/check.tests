@@ -20,6 +20,41 @@ test "a claim that takes too much work is undecided, and hides no miss" {
   expect outcome_of(text + "claim AB = 2").conclusion() == :incorrect
 }
 
+test "a modest figure with awkward coordinates gets an answer" {
+  // Its last step asks whether a number with 1,000-digit terms is a square, among seven roots.
+  text = """
+    given A = (0.1, 1.5)
+    given B = (0.1, 0)
+    given C = (-2/3, 1.5)
+    given D = (1.5, 0.1)
+    circle a center A through B
+    circle d center D radius AD
+    circle b center B radius BC
+    point E where d meets b, upper
+    point F where b meets d, not E
+    point G where d meets a, right
+    point H where b meets a, left
+    circle g center G through E
+    circle f center D through F
+    circle h center G through C
+    point J where g meets a, left
+    point K where f meets g, farther from H
+    point L where h meets a, right
+    line KL
+    line JE
+    point M where KL meets JE
+    circle k center K radius MJ
+    point N where k meets d, right
+    circle m center M through D
+    line ML
+    point P where m meets JE, farther from N
+    point Q where ML meets m, upper
+    claim MQ = MD
+    """
+
+  expect outcome_of(text).conclusion() == :correct
+}
+
 const triangle: [u8] = embed "../examples/triangle.txt"
 const pentagon: [u8] = embed "../examples/pentagon.txt"
 const seventeen: [u8] = embed "../examples/seventeen.txt"

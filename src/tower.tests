@@ -53,6 +53,44 @@ test "roots that stand side by side aren't nested" {
   expect tower.radicands.size == 10
 }
 
+test "two dozen unrelated roots are told apart, and the root of a product is found" {
+  var tower = Tower.new()
+  for n in 2..=90 { _ = tower.square_root(whole(n)) }
+  expect tower.radicands.size == 24
+
+  product = tower.multiply(tower.square_root(whole(3 * 41)), tower.square_root(whole(89)))
+  expect tower.square_root(whole(3 * 41 * 89)) == product and tower.radicands.size == 24
+}
+
+test "a prime that divides a radicand doesn't hide a root" {
+  // 103 is too large to be pulled out of the radicand, and 5 isn't a square modulo 103.
+  var tower = Tower.new()
+  large = tower.square_root(whole(5 * 103 * 103))
+  expect tower.multiply(tower.square_root(whole(5)), whole(103)) == large
+}
+
+type Coefficient = Int where -12 <= it <= 12
+data Mix { plain: Coefficient, times: Coefficient, other: u8 }
+type Mixes = List<Mix> where it.size <= 6
+
+// If a square's root were missed, the tower would get a second form for that number.
+test "the root of a square is found, whichever roots it needs" (mixes: Mixes) {
+  var tower = Tower.new(), numbers: List<Number> = [whole(1)]
+  for mix in mixes {
+    other = numbers[Int(mix.other) % numbers.size]
+    sum = whole(mix.plain).plus(tower.multiply(whole(mix.times), other))
+    if not sum.is_zero() { numbers.push(tower.square_root(tower.abs(sum))) }
+  }
+
+  roots = tower.radicands.size
+  last = numbers[numbers.size - 1]
+  for number in numbers {
+    for x in [number.plus(last), tower.divide(last, number.plus(whole(1)))] {
+      expect tower.square_root(tower.square(x)) == x and tower.radicands.size == roots
+    }
+  }
+}
+
 test "an enormous calculation is given up" {
   huge = Number.whole(Integer.from_int(1).shl(1_000_000))
   expect Tower.new().square(huge) fails TooMuchWork {}
