@@ -1,8 +1,9 @@
 """The Python side of arithmetic.stet. It uses only fractions and whole numbers, never a float.
 
-In here, a value is either a Fraction or a Surd.
+In here, a value is either a Fraction or a Surd. Inside `multiply`, an int stands in for a Fraction.
 """
 from fractions import Fraction
+from functools import cached_property
 from itertools import compress, islice
 from math import gcd, isqrt, lcm
 from typing import NamedTuple
@@ -35,11 +36,20 @@ def last_root(x):
 
 def split(x, root):
     """Returns x's plain part and its multiple of `root`. x may use no later root."""
-    return (x.plain, x.times) if last_root(x) == root else (x, ZERO)
+    return (x.plain, x.times) if last_root(x) == root else (x, 0)
 
 
 def size_in_bits(fraction):
     return fraction.numerator.bit_length() + fraction.denominator.bit_length()
+
+
+def whole_multiple(x, n):
+    """Returns n * x with ints for its coefficients, whose denominators all have to divide n."""
+    if isinstance(x, Surd):
+        return Surd(x.root, whole_multiple(x.plain, n), whole_multiple(x.times, n))
+    times, left_over = divmod(n, x.denominator)
+    assert not left_over
+    return x.numerator * times
 
 
 def from_terms(terms):
@@ -75,6 +85,10 @@ class Calculation:
         self.radicands = [decode(radicand) for radicand in radicands]
         self.work_left = WORK_LIMIT
 
+    @cached_property
+    def whole_radicands(self):
+        return [whole_multiple(radicand, 1) for radicand in self.radicands]
+
     def spend(self, bits):
         """Pays for one operation on numbers of this size, before it's done."""
         self.work_left -= 1 + (bits >> 10) ** 2
@@ -86,7 +100,7 @@ class Calculation:
             return x or y
         root = max(last_root(x), last_root(y))
         if root < 0:
-            self.spend(size_in_bits(x) + size_in_bits(y))
+            self.spend(0 if isinstance(x, int) else size_in_bits(x) + size_in_bits(y))
             return x + y
         (a, b), (c, d) = split(x, root), split(y, root)
         return surd(root, self.add(a, c), self.add(b, d))
@@ -95,7 +109,10 @@ class Calculation:
         """Multiplies by a fraction that isn't zero."""
         if isinstance(x, Surd):
             return Surd(x.root, self.scale(x.plain, fraction), self.scale(x.times, fraction))
-        return self.multiply(x, fraction)
+        if not x:
+            return ZERO
+        self.spend(size_in_bits(x) + size_in_bits(fraction))
+        return x * fraction
 
     def subtract(self, x, y):
         return self.add(x, self.scale(y, MINUS_ONE))
@@ -103,14 +120,34 @@ class Calculation:
     def multiply(self, x, y):
         if not x or not y:
             return ZERO
+        if not isinstance(x, Surd):
+            return self.scale(y, x)
+        if not isinstance(y, Surd):
+            return self.scale(x, y)
+
+        # Reducing a fraction costs ten times as much as a product does, so it's left to the end.
+        m, n = self.common_denominator(x), self.common_denominator(y)
+        product = self.multiply_whole(whole_multiple(x, m), whole_multiple(y, n))
+        return self.scale(product, Fraction(1, m * n))
+
+    def common_denominator(self, x):
+        common = 1
+        for _, fraction in to_terms(x):
+            self.spend(size_in_bits(fraction) + common.bit_length())
+            common = lcm(common, fraction.denominator)
+        return common
+
+    def multiply_whole(self, x, y):
+        if not x or not y:
+            return 0
         root = max(last_root(x), last_root(y))
         if root < 0:
-            self.spend(size_in_bits(x) + size_in_bits(y))
+            self.spend((x.bit_length() + y.bit_length()) // 4)
             return x * y
         (a, b), (c, d) = split(x, root), split(y, root)
-        squared = self.multiply(self.multiply(b, d), self.radicands[root])
-        plain = self.add(self.multiply(a, c), squared)
-        return surd(root, plain, self.add(self.multiply(a, d), self.multiply(b, c)))
+        squared = self.multiply_whole(self.multiply_whole(b, d), self.whole_radicands[root])
+        plain = self.add(self.multiply_whole(a, c), squared)
+        return surd(root, plain, self.add(self.multiply_whole(a, d), self.multiply_whole(b, c)))
 
     def norm(self, x):
         """Returns a Surd times its conjugate, which is free of the Surd's last root."""
@@ -160,12 +197,8 @@ class Calculation:
         return None
 
     def pull_out_square(self, x):
-        numerator, denominator = 0, 1
-        for _, fraction in to_terms(x):
-            self.spend(size_in_bits(fraction) + denominator.bit_length())
-            numerator = gcd(numerator, fraction.numerator)
-            denominator = lcm(denominator, fraction.denominator)
-
+        denominator = self.common_denominator(x)
+        numerator = gcd(*(fraction.numerator for _, fraction in to_terms(x)))
         above, _ = small_square_part(numerator)
         below, rest = small_square_part(denominator)
         factor = Fraction(above, below * rest)

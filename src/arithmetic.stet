@@ -1,9 +1,9 @@
 // Exact arithmetic on sums of fractions and square roots. arithmetic.py answers the port, and keeps
 // nothing between calls.
 //
-// Root k is the positive square root of `radicands[k]`, which is written with the roots before it
-// and isn't the square of any number that they can write. That gives each number exactly one form,
-// so `==` on two Numbers compares their values.
+// Root k is the positive square root of `radicands[k]`, which is written with whole coefficients
+// and the roots before it, and isn't the square of any number that they can write. That gives each
+// number exactly one form, so `==` on two Numbers compares their values.
 import big { Integer, Nat }
 
 // A fraction in its lowest terms, which isn't zero, times the roots with these positions.

@@ -55,6 +55,46 @@ test "a modest figure with awkward coordinates gets an answer" {
   expect outcome_of(text).conclusion() == :correct
 }
 
+test "a modest figure whose last point mixes eight roots gets an answer" {
+  // That point's coordinates have 128 terms each, and the claim has to square them.
+  set_time_limit(120s)
+  text = """
+    given P0 = (0, -1)
+    given P1 = (-2/3, 1.5)
+    given P2 = (-0.25, 1.5)
+    line P2P0
+    circle c4 center P2 through P0
+    circle c5 center P0 through P1
+    point P3 where P2P0 meets c4, right
+    point P4 where c5 meets P2P0, upper
+    circle c8 center P3 through P4
+    circle c11 center P1 radius P4P0
+    point P6 where c8 meets P2P0, lower
+    circle c13 center P4 through P6
+    circle c14 center P6 through P1
+    circle c15 center P3 radius P4P6
+    line P4P1
+    point P7 where c15 meets c14, left
+    line P7P3
+    point P8 where c13 meets P7P3, upper
+    circle c21 center P8 through P7
+    circle c22 center P4 through P7
+    point P9 where c11 meets P4P1, left
+    line P9P1
+    point P10 where c22 meets P9P1, farther from P7
+    line P10P8
+    point P12 where P7P3 meets c15, nearer to P9
+    point P14 where c15 meets P4P1, left
+    circle c32 center P14 through P8
+    point P15 where P10P8 meets c21, farther from P3
+    circle c35 center P15 through P12
+    point P18 where c35 meets c32, lower
+    claim P14P18 = P14P8
+    """
+
+  expect outcome_of(text).conclusion() == :correct
+}
+
 const triangle: [u8] = embed "../examples/triangle.txt"
 const pentagon: [u8] = embed "../examples/pentagon.txt"
 const seventeen: [u8] = embed "../examples/seventeen.txt"
