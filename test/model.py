@@ -2,7 +2,8 @@
 """Compares the built program with 400-digit decimal geometry, on random constructions.
 
 The model shares nothing with the program. It takes numbers within 10^-150 to be equal, which is
-safe for figures as small as these. Pass a count to try more of them.
+safe for figures as small as these. Every figure is within the supported depth, and has to get an
+answer. Pass a count to try more of them.
 """
 import math
 import os
@@ -10,26 +11,45 @@ import random
 import re
 import subprocess
 import sys
+from collections import Counter
 from decimal import Decimal, getcontext
+from fractions import Fraction
 
 getcontext().prec = 400
 TINY = Decimal(10) ** -150
+MAX_NESTING = 6
+
+
+def decimal(written):
+    fraction = Fraction(written)
+    return Decimal(fraction.numerator) / fraction.denominator
 
 
 def distance(p, q):
     return ((p[0] - q[0]) ** 2 + (p[1] - q[1]) ** 2).sqrt()
 
 
+class Refused(Exception):
+    """A step can't be done, for the reason that the program has to give."""
+
+
 # A curve is (s, a, b, c), and holds the points where s(x² + y²) + ax + by + c = 0.
 def line(p, q):
-    return 0, q[1] - p[1], p[0] - q[0], q[0] * p[1] - p[0] * q[1]
+    size = distance(p, q)
+    if size < TINY:
+        raise Refused("these are the same point, so they don't fix a line")
+    return 0, (q[1] - p[1]) / size, (p[0] - q[0]) / size, (q[0] * p[1] - p[0] * q[1]) / size
 
 
 def circle(center, radius):
+    if radius < TINY:
+        raise Refused("the radius is zero, since its ends are the same point")
     return 1, -2 * center[0], -2 * center[1], center[0] ** 2 + center[1] ** 2 - radius**2
 
 
 def crossings(first, second):
+    if any(all(abs(u - k * v) < TINY for u, v in zip(first, second)) for k in (1, -1)):
+        raise Refused("these two lie on top of each other, so they meet everywhere")
     (s, a, b, c), (t, d, e, f) = sorted([first, second], key=lambda curve: curve[0])
     if not t:
         det = a * e - b * d
@@ -48,38 +68,97 @@ def crossings(first, second):
     return [(x - (a * away + b * h) / size, y - (b * away - a * h) / size) for h in halves]
 
 
-def construction(rng):
-    """Returns a worksheet's lines, and where its points are."""
-    lines, points, curves = [], {}, {}
-    for x, y in rng.sample([(x, y) for x in range(4) for y in range(3)], rng.choice([2, 2, 3])):
-        lines.append(f"given P{len(points)} = ({x}, {y})")
-        points[f"P{len(points)}"] = Decimal(x), Decimal(y)
+# How well the point p fits each choice. q is the point that the choice names.
+CHOICES = {
+    "": None,
+    ", upper": lambda p, q: p[1],
+    ", lower": lambda p, q: -p[1],
+    ", left": lambda p, q: -p[0],
+    ", right": lambda p, q: p[0],
+    ", nearer to {}": lambda p, q: -distance(p, q),
+    ", farther from {}": distance,
+    ", not {}": lambda p, q: distance(p, q) > TINY,
+}
 
-    for _ in range(200):
-        if len(points) == 14:
-            break
-        p, q = rng.sample(list(points), 2)
-        if len(curves) > 1 and rng.random() < 0.6:
-            first, second = rng.sample(list(curves), 2)
-            found = crossings(curves[first], curves[second])
-            if not found:
-                continue
-            axis = 1 if abs(found[0][1] - found[-1][1]) > TINY else 0
-            found.sort(key=lambda point: point[axis])
-            end = rng.choice([0, -1])
-            choice = [["left", "right"], ["lower", "upper"]][axis][end]
-            lines.append(f"point P{len(points)} where {first} meets {second}, {choice}")
-            points[f"P{len(points)}"] = found[end]
-        elif distance(points[p], points[q]) < TINY:
-            continue
-        elif rng.random() < 0.4:
-            lines.append(f"line {p}{q}")
-            curves[p + q] = line(points[p], points[q])
-        else:
-            name, center = f"c{len(lines)}", rng.choice([p, p, *points])
-            lines.append(f"circle {name} center {center} radius {p}{q}")
-            curves[name] = circle(points[center], distance(points[p], points[q]))
-    return lines, points
+
+def choose(found, choice, named):
+    fit = CHOICES[choice]
+    if not found:
+        raise Refused("these two never meet")
+    if len(found) == 1:
+        if choice == ", not {}" and not fit(found[0], named):
+            raise Refused("these two meet only at the point that's ruled out")
+        return found[0]
+    if not fit:
+        raise Refused('these two meet twice, so say which point, as in ", upper" or ", not A"')
+    if abs(fit(found[0], named) - fit(found[1], named)) < TINY:
+        raise Refused("these two meet twice, and the choice fits both points equally well")
+    return max(found, key=lambda point: fit(point, named))
+
+
+# Whole coordinates give the most coincidences, and the others give the most arithmetic.
+WHOLE = ["0", "1", "2", "3"]
+AWKWARD = ["0", "1", "-1", "0.1", "1.5", "-2/3", "7/4", "-0.25"]
+
+
+def recent(rng, names, count):
+    """Favors the later names, as a real construction does, so that its roots come to nest."""
+    return rng.choices(list(names), range(1, len(names) + 1), k=count)
+
+
+class Figure:
+    """A random construction, and the steps that were refused on the way to it."""
+
+    def __init__(self, rng, size):
+        self.steps, self.points, self.curves, self.circles = [], {}, {}, {}
+        self.depths = {}  # For each point and curve, how deeply its roots can nest at most.
+        self.choices = set()  # Those that had to pick one of two points.
+        self.refusals = {}  # For each reason, a worksheet whose last step is refused for it.
+
+        coordinates = rng.choice([WHOLE, AWKWARD])
+        places = [(x, y) for x in coordinates for y in coordinates]
+        for x, y in rng.sample(places, rng.choice([2, 2, 3, 4])):
+            name = f"P{len(self.points)}"
+            self.steps.append(f"given {name} = ({x}, {y})")
+            self.points[name], self.depths[name] = (decimal(x), decimal(y)), 0
+
+        while len(self.points) < size:
+            kinds = [self.add_line] * 2 + [self.add_circle] * 3 + [self.add_point] * 9
+            try:
+                rng.choice(kinds if len(self.curves) > 1 else kinds[:5])(rng)
+            except Refused as reason:
+                self.refusals[str(reason)] = self.steps.copy()
+                self.steps.pop()
+
+    def add_line(self, rng):
+        p, q = recent(rng, self.points, 2)
+        self.steps.append(f"line {p}{q}")
+        self.curves[p + q] = line(self.points[p], self.points[q])
+        self.depths[p + q] = max(self.depths[p], self.depths[q])
+
+    def add_circle(self, rng):
+        p, q, other = recent(rng, self.points, 3)
+        name, center = f"c{len(self.steps)}", rng.choice([p, p, other])
+        reach = f"through {q}" if center == p else f"radius {p}{q}"
+        self.steps.append(f"circle {name} center {center} {reach}")
+        radius = distance(self.points[p], self.points[q])
+        self.curves[name] = circle(self.points[center], radius)
+        self.circles[name] = self.points[center], radius
+        self.depths[name] = max(self.depths[p], self.depths[q], self.depths[center])
+
+    def add_point(self, rng):
+        first, second = recent(rng, self.curves, 2)
+        depth = max(self.depths[first], self.depths[second])
+        depth += first in self.circles or second in self.circles
+        if depth > MAX_NESTING:
+            return
+        name, choice = f"P{len(self.points)}", rng.choice(list(CHOICES))
+        named = rng.choice(list(self.points))
+        self.steps.append(f"point {name} where {first} meets {second}{choice.format(named)}")
+        found = crossings(self.curves[first], self.curves[second])
+        self.points[name], self.depths[name] = choose(found, choice, self.points[named]), depth
+        if len(found) == 2:
+            self.choices.add(choice)
 
 
 def cosine(p, vertex, q):
@@ -111,7 +190,7 @@ def claims(rng, points):
         found.append((f"angle {p}{q}{r} = 2 angle {q}{r}{s}", is_double, gap))
 
         _, a, b, c = line(R, S)
-        gap = abs(a * P[0] + b * P[1] + c) / distance(R, S)
+        gap = abs(a * P[0] + b * P[1] + c)
         found.append((f"{p} is on {r}{s}", gap < TINY, gap))
     return [c for c in found if c[1]][:10] + [c for c in found if not c[1]][:10]
 
@@ -120,22 +199,39 @@ def number(text):
     return float(text.replace(" × 10^", "e"))
 
 
-def compare(seed):
-    rng = random.Random(seed)
-    lines, points = construction(rng)
-    expected = claims(rng, points)
-    sheet = "\n".join(lines + [f"claim {claim}" for claim, _, _ in expected])
+def run_program(lines):
+    """Returns the finished run, and all that's needed to look into a failure."""
+    sheet = "\n".join(lines)
     run = subprocess.run([os.environ["PROGRAM"]], input=sheet, capture_output=True, text=True)
-    context = f"seed {seed}\n{sheet}\n{run.stdout}{run.stderr}"
+    return run, f"{sheet}\n{run.stdout}{run.stderr}"
 
-    listed = re.findall(r"^  (P\d+) = \((.*), (.*)\)(?:, given)?(?:, .* as (.*))?$", run.stdout, re.M)
+
+def check_points(points, report, context):
+    listed = re.findall(r"^  (P\d+) = \((.*), (.*)\)(?:, given)?(?:, .* as (.*))?$", report, re.M)
+    assert [name for name, *_ in listed] == list(points), context
     for name, x, y, twin in listed:
         first = next(other for other in points if distance(points[other], points[name]) < TINY)
         assert (twin or name) == first, context
         for shown, exact in zip((x, y), points[name]):
             assert math.isclose(number(shown), exact, rel_tol=1e-5, abs_tol=1e-100), context
 
-    assert len(listed) == len(points) and run.returncode == 1, context
+
+def check_refusal(reason, steps):
+    run, context = run_program([*steps, "claim P0 = P0"])
+    expected = 2, "", f"compass: line {len(steps)}: {reason}\n"
+    assert (run.returncode, run.stdout, run.stderr) == expected, f"{reason}\n{context}"
+
+
+def compare(seed, tried):
+    rng = random.Random(seed)
+    figure = Figure(rng, size=20)
+    expected = claims(rng, figure.points)
+    run, context = run_program(figure.steps + [f"claim {claim}" for claim, _, _ in expected])
+    assert run.returncode == 1, context
+    check_points(figure.points, run.stdout, context)
+    tried.update(("choice", choice) for choice in figure.choices)
+    tried["depth", max(figure.depths.values())] += 1
+
     for claim, is_true, gap in expected:
         said = re.search(f"^  {claim}: (.*)$", run.stdout, re.M)[1]
         if is_true:
@@ -145,7 +241,21 @@ def compare(seed):
             shown = re.findall(r"about (\d+(?:\.\d+)?(?: × 10\^-?\d+)?)", said)[-1]
             assert math.isclose(number(shown), gap, rel_tol=1e-5), f"{claim}\n{context}"
 
+    if figure.refusals:
+        reason = min(figure.refusals, key=lambda reason: tried["refusal", reason])
+        check_refusal(reason, figure.refusals[reason])
+        tried["refusal", reason] += 1
+
+
+def main(count=40):
+    tried = Counter()
+    for seed in range(int(count)):
+        compare(seed, tried)
+
+    # A generator that stopped reaching a case would otherwise pass.
+    kinds = Counter(kind for kind, _ in tried)
+    assert kinds["choice"] == 7 and kinds["refusal"] == 7 and tried["depth", MAX_NESTING], tried
+
 
 if __name__ == "__main__":
-    for seed in range(int(sys.argv[1]) if len(sys.argv) > 1 else 40):
-        compare(seed)
+    main(*sys.argv[1:])
