@@ -12,8 +12,10 @@ import re
 import subprocess
 import sys
 from collections import Counter
-from decimal import Decimal, getcontext
+from decimal import Decimal, getcontext, localcontext
 from fractions import Fraction
+from itertools import pairwise
+from typing import NamedTuple
 
 getcontext().prec = 400
 TINY = Decimal(10) ** -150
@@ -122,7 +124,7 @@ class Figure:
             self.steps.append(f"given {name} = ({x}, {y})")
             self.points[name], self.depths[name] = (decimal(x), decimal(y)), 0
 
-        while len(self.points) < size:
+        while len(self.points) < size or not self.circles:
             kinds = [self.add_line] * 2 + [self.add_circle] * 3 + [self.add_point] * 9
             try:
                 rng.choice(kinds if len(self.curves) > 1 else kinds[:5])(rng)
@@ -161,38 +163,105 @@ class Figure:
             self.choices.add(choice)
 
 
-def cosine(p, vertex, q):
-    a, b = distance(p, vertex), distance(q, vertex)
-    return (a * a + b * b - distance(p, q) ** 2) / (2 * a * b)
+def arctangent(x):
+    for _ in range(8):
+        x /= 1 + (1 + x * x).sqrt()
+    total, n, step = Decimal(0), 1, -x * x
+    while total + x != total:
+        total, x, n = total + x / n, x * step, n + 2
+    return total * 256
 
 
-def degrees(cos):
-    return math.degrees(math.atan2(max(1 - cos * cos, Decimal(0)).sqrt(), cos))
+DEGREE = arctangent(Decimal(1)) / 45
 
 
-def claims(rng, points):
-    """Returns (claim, whether it's true, how far it misses), with a good share of true ones."""
-    found = []
-    for _ in range(150):
-        p, q, r, s = (rng.choice(list(points)) for _ in range(4))
-        P, Q, R, S = (points[name] for name in (p, q, r, s))
-        if min(distance(P, Q), distance(R, Q), distance(R, S)) < TINY:
-            continue
-        times = rng.choice([1, 1, 2])
-        gap = abs(distance(P, Q) - times * distance(R, S))
-        found.append((f"{p}{q} = {times} {r}{s}", gap < TINY, gap))
+def opening(p, q, r, s):
+    """The degrees between the directions from p to q and from r to s."""
+    u, v = ([(b[k] - a[k]) / distance(a, b) for k in (0, 1)] for a, b in ((p, q), (r, s)))
+    apart, together = distance(u, v), distance(u, (-v[0], -v[1]))
+    half = arctangent(min(apart, together) / max(apart, together)) / DEGREE
+    return 2 * half if apart < together else 180 - 2 * half
 
-        first, second = cosine(P, Q, R), cosine(Q, R, S)
-        gap = abs(degrees(first) - degrees(second))
-        found.append((f"angle {p}{q}{r} = angle {q}{r}{s}", abs(first - second) < TINY, gap))
-        is_double = second > -TINY and abs(first - (2 * second * second - 1)) < TINY
-        gap = abs(degrees(first) - 2 * degrees(second))
-        found.append((f"angle {p}{q}{r} = 2 angle {q}{r}{s}", is_double, gap))
 
-        _, a, b, c = line(R, S)
-        gap = abs(a * P[0] + b * P[1] + c)
-        found.append((f"{p} is on {r}{s}", gap < TINY, gap))
-    return [c for c in found if c[1]][:10] + [c for c in found if not c[1]][:10]
+def simple(number):
+    return Fraction(number).limit_denominator(6)
+
+
+class Claim(NamedTuple):
+    text: str
+    gap: Decimal  # This is zero if the claim is true.
+    miss: str  # What the report has to say if it isn't, with a {} for each of the sizes.
+    sizes: tuple
+
+
+def about_lengths(text, first, second):
+    miss = f"The first length is {{}}, which is too {'long' if first > second else 'short'} by {{}}"
+    return Claim(text, first - second, miss, (first, abs(first - second)))
+
+
+def about_angles(text, first, second):
+    way = "wide" if first > second else "narrow"
+    miss = f"The first angle is {{}} degrees, which is too {way} by {{}} degrees"
+    return Claim(text, first - second, miss, (first, abs(first - second)))
+
+
+def about_gap(text, gap, miss):
+    return Claim(text, gap, miss, (abs(gap),))
+
+
+def every_kind_of_claim(figure, p, q, r, s, c):
+    """Makes claims about four points and a circle. The numbers in them are true, or nearly."""
+    P, Q, R, S = (figure.points[name] for name in (p, q, r, s))
+    pq, rs = distance(P, Q), distance(R, S)
+    times, rounded = simple(pq / rs), f"{3 * pq:.12f}"
+
+    pqr, qrs = opening(Q, P, Q, R), opening(R, Q, R, S)
+    share, degrees = simple(pqr / qrs if qrs > 20 else 0.5), simple(pqr * 5 / 2)
+    slant = 90 - abs(90 - opening(P, Q, R, S))
+
+    _, a, b, offset = line(R, S)
+    from_line = a * P[0] + b * P[1] + offset
+    from_middle = distance(P, ((R[0] + S[0]) / 2, (R[1] + S[1]) / 2))
+    center, radius = figure.circles[c]
+    outside = distance(P, center) - radius
+    side = "outside" if outside > 0 else "inside"
+
+    corner, other, lines = f"angle {p}{q}{r}", f"angle {q}{r}{s}", "The lines are {} degrees from"
+    return [
+        about_lengths(f"{p}{q} = {r}{s}", pq, rs),
+        about_lengths(f"{p}{q} = {times} {r}{s}", pq, decimal(times) * rs),
+        about_lengths(f"3 {p}{q} = {rounded}", 3 * pq, decimal(rounded)),
+        about_angles(f"{corner} = {other}", pqr, qrs),
+        about_angles(f"{corner} = 2 {other}", pqr, 2 * qrs),
+        about_angles(f"{corner} = {share} {other}", pqr, decimal(share) * qrs),
+        about_angles(f"2.5 {corner} = {degrees}", pqr * 5 / 2, decimal(degrees)),
+        about_gap(f"{p}{q} is parallel to {r}{s}", slant, f"{lines} parallel"),
+        about_gap(f"{p}{q} is perpendicular to {r}{s}", 90 - slant, f"{lines} a right angle"),
+        about_gap(f"{p} = {r}", distance(P, R), "The points are {} apart"),
+        about_gap(f"{p} is the midpoint of {r}{s}", from_middle, f"{p} is {{}} from the midpoint"),
+        about_gap(f"{p} is on {r}{s}", from_line, f"{p} is {{}} from the line"),
+        about_gap(f"{p} is on {c}", outside, f"{p} is {{}} {side} the circle"),
+    ]
+
+
+def draw_names(rng, figure, draw):
+    """Returns four points, of which no two neighbors are in the same place, and a circle."""
+    while True:
+        names = draw(list(figure.points), k=4)
+        if all(distance(figure.points[p], figure.points[q]) > TINY for p, q in pairwise(names)):
+            return *names, rng.choice(list(figure.circles))
+
+
+def claims(rng, figure):
+    """Yields each kind's number with a random claim, and with the nearest to true of many."""
+    yield from enumerate(every_kind_of_claim(figure, *draw_names(rng, figure, rng.choices)))
+
+    with localcontext(prec=18):  # That's enough to search with.
+        candidates = [draw_names(rng, figure, rng.sample) for _ in range(150)]
+        rough = [every_kind_of_claim(figure, *names) for names in candidates]
+    for kind, of_kind in enumerate(zip(*rough)):
+        _, nearest = min(zip((abs(claim.gap) for claim in of_kind), candidates))
+        yield kind, every_kind_of_claim(figure, *nearest)[kind]
 
 
 def number(text):
@@ -216,6 +285,19 @@ def check_points(points, report, context):
             assert math.isclose(number(shown), exact, rel_tol=1e-5, abs_tol=1e-100), context
 
 
+def check_claim(claim, said, context):
+    context = f"{claim.text}: {claim.miss} {[float(size) for size in claim.sizes]}\n{context}"
+    if abs(claim.gap) < TINY:
+        assert said == f"  {claim.text}: confirmed exactly.", context
+        return
+
+    patterns = ["(0)" if size < TINY else "about (.*?)" for size in claim.sizes]
+    shown = re.fullmatch(rf"  {claim.text}: misses\. {claim.miss.format(*patterns)}\.", said)
+    assert shown, context
+    for text, exact in zip(shown.groups(), claim.sizes):
+        assert math.isclose(number(text), exact, rel_tol=1e-5, abs_tol=1e-100), context
+
+
 def check_refusal(reason, steps):
     run, context = run_program([*steps, "claim P0 = P0"])
     expected = 2, "", f"compass: line {len(steps)}: {reason}\n"
@@ -225,21 +307,19 @@ def check_refusal(reason, steps):
 def compare(seed, tried):
     rng = random.Random(seed)
     figure = Figure(rng, size=20)
-    expected = claims(rng, figure.points)
-    run, context = run_program(figure.steps + [f"claim {claim}" for claim, _, _ in expected])
+    expected = list(claims(rng, figure))
+    run, context = run_program(figure.steps + [f"claim {claim.text}" for _, claim in expected])
     assert run.returncode == 1, context
-    check_points(figure.points, run.stdout, context)
+    points, rulings, last_line = run.stdout.split("\n\n")
+    check_points(figure.points, points, context)
     tried.update(("choice", choice) for choice in figure.choices)
     tried["depth", max(figure.depths.values())] += 1
 
-    for claim, is_true, gap in expected:
-        said = re.search(f"^  {claim}: (.*)$", run.stdout, re.M)[1]
-        if is_true:
-            assert said == "confirmed exactly.", f"{claim}\n{context}"
-        else:
-            assert said.startswith("misses."), f"{claim}\n{context}"
-            shown = re.findall(r"about (\d+(?:\.\d+)?(?: × 10\^-?\d+)?)", said)[-1]
-            assert math.isclose(number(shown), gap, rel_tol=1e-5), f"{claim}\n{context}"
+    for (kind, claim), said in zip(expected, rulings.splitlines()[1:], strict=True):
+        check_claim(claim, said, context)
+        tried["true" if abs(claim.gap) < TINY else "false", kind] += 1
+    misses = sum(abs(claim.gap) >= TINY for _, claim in expected)
+    assert last_line == f"NOT CORRECT: {misses} of {len(expected)} claims missed.\n", context
 
     if figure.refusals:
         reason = min(figure.refusals, key=lambda reason: tried["refusal", reason])
@@ -255,6 +335,7 @@ def main(count=40):
     # A generator that stopped reaching a case would otherwise pass.
     kinds = Counter(kind for kind, _ in tried)
     assert kinds["choice"] == 7 and kinds["refusal"] == 7 and tried["depth", MAX_NESTING], tried
+    assert kinds["true"] == kinds["false"] == 13, tried
 
 
 if __name__ == "__main__":
