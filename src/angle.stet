@@ -1,7 +1,7 @@
 // Angles, and their multiples. An angle is held as a direction, and adding two multiplies their
 // directions as complex numbers, so "a third of" can be checked with no trigonometry.
 import big { Integer, Nat }
-import ./arithmetic { Bounds, Number }
+import ./arithmetic { Arithmetic, Bounds, Number }
 import ./geometry { Point }
 import ./ratio { Ratio }
 import ./tower { Tower }
@@ -37,6 +37,29 @@ pub fn Angle.is_zero(self, tower: Tower) -> Bool {
 
 // Returns bounds on the angle in degrees, times 2^bits.
 pub fn Angle.bounds(self, tower: Tower, bits: Size) -> Bounds {
+  // Off the axis, they hold the multiple of anything within the bounds on the direction.
+  claim if succeeds and not @factor.numerator.is_zero() and not @direction.y.is_zero() {
+    any Arithmetic.angle_bounds(radicands, x, y, asked_bits) returned once {
+      radicands == tower.radicands
+        and x == @direction.x
+        and y == @direction.y
+        and asked_bits == bits
+        and holds_multiples(result, @factor, once.low.value(), once.high.value())
+    }
+  }
+
+  // On the axis, they hold the multiple of 0° or of 180°.
+  claim if succeeds and not @factor.numerator.is_zero() and @direction.y.is_zero() {
+    any Tower.sign(_, x) returned sign {
+      once = if sign == :positive { 0 } else { 180 * big.power(2, bits) }
+      x == @direction.x and holds_multiples(result, @factor, once, once)
+    }
+  }
+
+  claim if succeeds and @factor.numerator.is_zero() {
+    result.low.is_zero() and result.high.is_zero()
+  }
+
   if @is_zero(tower) {
     return Bounds { low: Integer.from_int(0), high: Integer.from_int(0) }
   }
@@ -49,6 +72,11 @@ pub fn Angle.bounds(self, tower: Tower, bits: Size) -> Bounds {
   }
 
   Bounds { low: @factor.of(unscaled.low, :floor), high: @factor.of(unscaled.high, :ceiling) }
+}
+
+spec fn holds_multiples(bounds: Bounds, factor: Ratio, low: Int, high: Int) -> Bool {
+  (above, below) = (factor.numerator.value(), factor.denominator.value())
+  bounds.low.value() * below <= low * above and high * above <= bounds.high.value() * below
 }
 
 // Clears the fractions, and compares a whole number of each angle.

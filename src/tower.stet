@@ -47,10 +47,22 @@ pub fn Tower.angle_bounds(self, x: Number, y: Number, bits: Size) -> Bounds {
 pub fn Tower.sign(self, a: Number) -> Sign {
   claim if succeeds { (result == :zero) == a.terms.is_empty() }
 
+  // Any other sign is that of both bounds on this number.
+  claim if succeeds and result != :zero {
+    any Arithmetic.bounds(radicands, enclosed, _) returned bounds {
+      radicands == @radicands
+        and enclosed == a
+        and if result == :positive { bounds.low.value() > 0 } else { bounds.high.value() < 0 }
+    }
+  }
+
   if a.is_zero() { return :zero }
   var bits: Size = 64
   loop {
     bounds = @bounds(a, bits)
+    prove bounds.low.magnitude.value() >= 0 and bounds.high.magnitude.value() >= 0
+    prove bounds.low.is_zero() == (bounds.low.value() == 0)
+    prove bounds.high.is_zero() == (bounds.high.value() == 0)
     if bounds.low.sign() > 0 { return :positive }
     if bounds.high.sign() < 0 { return :negative }
     bits *= 2

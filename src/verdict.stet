@@ -1,7 +1,7 @@
 // Decides whether two quantities are equal. Equality is shown only by their exact forms, and a miss
 // only by bounds that leave out zero, so neither can come from rounding.
 import ./angle { Angle }
-import ./arithmetic { Bounds, Number, TooMuchWork }
+import ./arithmetic { Arithmetic, Bounds, Number, TooMuchWork }
 import ./estimate { Estimate }
 import ./tower { Tower }
 
@@ -22,8 +22,26 @@ pub fn judge(tower: Tower, comparison: Comparison) -> Verdict {
     angle.are_equal(tower, first, second) returned true
   }
 
+  // Two angles that the exact comparison finds equal are confirmed.
+  claim result == :confirmed or not angle.are_equal returned true
+
   // A miss comes with bounds on its size, and zero isn't between them.
   claim if result is :missed(miss) { not is_within(0, miss.gap.bounds) }
+
+  // Those bounds are on the first quantity less the second.
+  claim if result is :missed(miss) { is_gap(tower, comparison, miss.gap.bits, miss.gap.bounds) }
+
+  // The size that's shown beside them is the first quantity's.
+  claim if result is :missed(miss) and miss.first is some(size) {
+    is_first(tower, comparison, size.bits, size.bounds)
+  }
+
+  // Equal quantities are never marked wrong, so long as the bounds on them hold: it takes bounds
+  // on the two that have no value in common.
+  claim if result is :missed(miss) { were_seen_apart(tower, comparison, miss.gap.bits) }
+
+  // A claim is left undecided only when a calculation runs out of work.
+  claim result != :undecided or gap_bounds failed TooMuchWork or measure_first failed TooMuchWork
 
   {
     if not is_plainly_apart(tower, comparison) and is_shown_equal(tower, comparison) {
@@ -57,6 +75,42 @@ fn gap_bounds(tower: Tower, comparison: Comparison, bits: Size) -> Bounds {
     :lengths(first, second) =>
       difference(tower.root_bounds(first, bits), tower.root_bounds(second, bits))
     :angles(first, second) => difference(first.bounds(tower, bits), second.bounds(tower, bits))
+  }
+}
+
+// Says whether the arithmetic gave these bounds for the first quantity, times 2^bits.
+spec fn is_first(tower: Tower, comparison: Comparison, bits: Size, bounds: Bounds) -> Bool {
+  match comparison {
+    :lengths(first, _) => Arithmetic.root_bounds(tower.radicands, first, bits) returned bounds
+    :angles(first, _) => Angle.bounds(first, tower, bits) returned bounds
+  }
+}
+
+spec fn is_second(tower: Tower, comparison: Comparison, bits: Size, bounds: Bounds) -> Bool {
+  match comparison {
+    :lengths(_, second) => Arithmetic.root_bounds(tower.radicands, second, bits) returned bounds
+    :angles(_, second) => Angle.bounds(second, tower, bits) returned bounds
+  }
+}
+
+spec fn is_gap(tower: Tower, comparison: Comparison, bits: Size, gap: Bounds) -> Bool {
+  any a: Bounds {
+    any b: Bounds {
+      is_first(tower, comparison, bits, a)
+        and is_second(tower, comparison, bits, b)
+        and gap.low.value() == a.low.value() - b.high.value()
+        and gap.high.value() == a.high.value() - b.low.value()
+    }
+  }
+}
+
+spec fn were_seen_apart(tower: Tower, comparison: Comparison, bits: Size) -> Bool {
+  any a: Bounds {
+    any b: Bounds {
+      is_first(tower, comparison, bits, a)
+        and is_second(tower, comparison, bits, b)
+        and (a.high.value() < b.low.value() or b.high.value() < a.low.value())
+    }
   }
 }
 
