@@ -12,6 +12,16 @@ pub type Sign = negative | zero | positive
 
 // `depths[k]` is how deeply root k is nested: 1 for √2, and 2 for √(1 + √2).
 pub type Tower { pub readonly radicands: List<Number> = [], depths: List<Size> = [] }
+  // No root stands more than six deep, and each is deeper than every root that's inside it.
+  claim @depths.size == @radicands.size and every depth in @depths { 1 <= depth <= 6 }
+  claim every root, radicand in @radicands { is_shallower(radicand, @depths, @depths[root]) }
+
+// Says whether every root in the number is one of the tower's, and is less deep than the limit.
+spec fn is_shallower(number: Number, depths: [Size], limit: Int) -> Bool {
+  every term in number.terms {
+    every root in term.roots { root < depths.size and depths[root] < limit }
+  }
+}
 
 pub fn Tower.new() -> Tower { Tower {} }
 
@@ -74,12 +84,28 @@ pub fn Tower.abs(self, a: Number) -> Number {
 }
 
 pub fn Tower.nesting(self, a: Number) -> Size {
+  claim is_shallower(a, @depths, result + 1)
+  claim result == 0 or not is_shallower(a, @depths, result)
+
   a.terms.flat_map(term => term.roots.map(root => @depths[root])).max() else 0
 }
 
 // Returns the positive square root of `a`, which has to be positive. It adds a root to the tower
 // only if those that are there can't write the answer.
 pub fn Tower.square_root(edit self, a: Number) -> Number {
+  // A root is only added once the search for it has found nothing, or a number could get two forms.
+  claim @radicands == old @radicands
+    or any Arithmetic.find_square_root(earlier, radicand) returned none {
+      earlier == old @radicands and @radicands == earlier + [radicand]
+    }
+
+  // A root is only refused if it's new, and there's one six deep inside it.
+  claim if fails TooDeeplyNested(_) {
+    any Arithmetic.find_square_root(_, radicand) returned none {
+      not is_shallower(radicand, @depths, 6)
+    }
+  }
+
   (factor, radicand) = Arithmetic.pull_out_square(a)
   if Arithmetic.find_square_root(@radicands, radicand) is some(found) {
     return @multiply(factor, @abs(found))
