@@ -28,6 +28,11 @@ pub fn check(sheet: Worksheet) -> Outcome {
   claim (succeeds and result.conclusion() == :undecided)
     or not tower.Tower.square_root failed tower.TooDeeplyNested
 
+  // Each verdict is the one that was reached for that claim, about this figure.
+  claim if succeeds and result.stopped is none {
+    every ruling in result.rulings { rule_on(result.drawn, ruling.about) returned ruling.verdict }
+  }
+
   (drawn, stopped) = figure.draw(sheet.steps)
   var rulings = List<Ruling>()
   for about in sheet.claims {
@@ -41,6 +46,14 @@ pub fn check(sheet: Worksheet) -> Outcome {
 }
 
 fn rule_on(drawn: Figure, about: Claim) -> Verdict {
+  // The verdict is the judge's, on what this claim compares, unless that's too much to work out.
+  claim if succeeds {
+    (result == :undecided and meaning.comparison failed TooMuchWork)
+      or any meaning.comparison(_, statement) returned compared {
+        statement == about.statement and verdict.judge(drawn.tower, compared) returned result
+      }
+  }
+
   comparison = meaning.comparison(drawn, about.statement) catch e {
     match e {
       TooMuchWork(_) => return :undecided

@@ -31,6 +31,17 @@ table Obstacle     | message: Str {
 
 // Returns the figure as far as it could be worked out, and where that stopped, if it did.
 pub fn draw(steps: [Step]) -> (Figure, Stop?) {
+  // A step that can't be done is never passed over, or blamed on the checker's limits.
+  claim fails == Figure.carry_out failed Obstacle(_)
+
+  // The figure is finished just when every step was carried out. If not, the right limit is named.
+  claim if succeeds {
+    match result.1 {
+      none => Figure.carry_out never failed and Figure.carry_out.calls.size == steps.size
+      some(stop) => (stop.limit == :too_deep) == Tower.square_root failed TooDeeplyNested
+    }
+  }
+
   var figure = Figure {}
   for step in steps {
     line_number = step.line_number
@@ -107,6 +118,22 @@ fn Figure.pick(self, found: Crossings, choice: Choice?) -> Point {
       :nowhere | :everywhere => false
       :once(point) => result == point
       :twice(first, second) => choice is not none and (result == first or result == second)
+    }
+  }
+
+  // Of two, it's the one that fits the choice better. A tie is never broken.
+  claim if succeeds and found is :twice(first, second) and choice is some(made) {
+    (result == first and Figure.preference(self, made, first, second) returned :positive)
+      or (result == second and Figure.preference(self, made, first, second) returned :negative)
+  }
+
+  // `not A` never gives A. It only chooses between two crossings if the other one is exactly A.
+  claim if succeeds and choice is some(:other_than(name)) {
+    ruled_out = @position(name)
+    match found {
+      :twice(first, second) =>
+        (result == first and second == ruled_out) or (result == second and first == ruled_out)
+      else => result != ruled_out
     }
   }
 

@@ -31,6 +31,25 @@ fn complain(code: u8, message: Str) -> u8 {
 }
 
 fn main() -> u8 {
+  // Once a worksheet has been checked, the exit code is its conclusion's, unless the report is
+  // lost.
+  claim every check.check(_) returned outcome {
+    result
+      == if io.write_stdout returned _ {
+        match outcome.conclusion() {
+          :correct => 0
+          :incorrect => 1
+          :nothing_claimed => 2
+          :undecided => 3
+        }
+      } else {
+        4
+      }
+  }
+
+  // One that can't be understood or carried out is neither passed nor marked wrong.
+  claim result == 2 or not (reader.read failed _ or check.check failed _)
+
   options = cli.read<Options>("compass") catch e { return cli.report(e) }
   bytes = io.reader_or_stdin(options.file?.path()).read_all() catch e {
     return complain(not_checked, "{e}")
