@@ -96,6 +96,50 @@ test "an enormous calculation is given up" {
   expect Tower.new().square(huge) fails TooMuchWork {}
 }
 
+// Returns the sign of whole - times * √radicand, by comparing squares.
+fn compare_with_root(whole: Integer, times: Integer, radicand: Int) -> Int {
+  whole.mul(whole.abs()).compare(times.mul(times.abs()).mul_int(radicand))
+}
+
+// A true claim could be marked wrong if a bound were off by even one unit.
+test "bounds hold to their last bit" (plain: i32, times: i32, radicand: u8, bits: u8) {
+  var tower = Tower.new()
+  root = if radicand == 0 { whole(0) } else { tower.square_root(whole(radicand)) }
+  x = tower.divide(whole(plain).plus(tower.multiply(whole(times), root)), whole(3))
+  (scaled_plain, scaled_times) =
+    (Integer.from_int(plain).shl(bits), Integer.from_int(times).shl(bits))
+
+  // The root of x² is x without its sign.
+  of_root = tower.root_bounds(tower.square(x), bits)
+  with_sign = if tower.sign(x) == :negative {
+    Bounds { low: of_root.high.neg(), high: of_root.low.neg() }
+  } else {
+    of_root
+  }
+
+  for bounds in [tower.bounds(x, bits), with_sign] {
+    expect compare_with_root(bounds.low.mul_int(3).sub(scaled_plain), scaled_times, radicand) <= 0
+    expect compare_with_root(bounds.high.mul_int(3).sub(scaled_plain), scaled_times, radicand) >= 0
+    expect bounds.high.sub(bounds.low).compare(Integer.from_int(2)) <= 0
+  }
+}
+
+// Spare bits hide a step that rounds inward, except on a number like these.
+test "bounds hold for a number that's a hair from a whole one" {
+  var tower = Tower.new(), hair = whole(1)
+  unit = whole(1).minus(tower.square_root(whole(2)))
+  for power in 1..=80 {
+    // (1 - √2)^power shrinks toward zero, from below and from above in turn.
+    hair = tower.multiply(hair, unit)
+    (below, above) = if power % 2 == 1 { (4, 5) } else { (5, 6) }
+    near_five = whole(5).plus(hair)
+    for bounds in [tower.bounds(near_five, 0), tower.root_bounds(tower.square(near_five), 0)] {
+      expect bounds.low.compare(Integer.from_int(below)) <= 0
+      expect bounds.high.compare(Integer.from_int(above)) >= 0
+    }
+  }
+}
+
 type Small = Int where 1 <= it <= 12
 type Step = add(Small) | subtract(Small) | add_root(Small) | times_previous | invert | root
 type Steps = List<Step> where it.size <= 7
