@@ -140,6 +140,19 @@ test "bounds hold for a number that's a hair from a whole one" {
   }
 }
 
+test "bounds hold when a term is smaller than their last spare bit" {
+  var tower = Tower.new()
+  tiny = tower.divide(whole(1), Number.whole(Integer.from_int(1).shl(200)))
+  small_root = tower.square_root(tower.square_root(whole(2)).minus(whole(1)))
+  for hair in [tiny, tower.multiply(tiny, small_root)] {
+    (above, below) = (whole(5).plus(hair), whole(5).minus(hair))
+    expect tower.bounds(above, 0).high.compare(Integer.from_int(6)) >= 0
+    expect tower.bounds(below, 0).low.compare(Integer.from_int(4)) <= 0
+    expect tower.angle_bounds(whole(5), above, 0).high.compare(Integer.from_int(46)) >= 0
+    expect tower.angle_bounds(whole(5), below, 0).low.compare(Integer.from_int(44)) <= 0
+  }
+}
+
 type Small = Int where 1 <= it <= 12
 type Step = add(Small) | subtract(Small) | add_root(Small) | times_previous | invert | root
 type Steps = List<Step> where it.size <= 7
