@@ -124,7 +124,7 @@ class Figure:
             self.steps.append(f"given {name} = ({x}, {y})")
             self.points[name], self.depths[name] = (decimal(x), decimal(y)), 0
 
-        while len(self.points) < size or not self.circles:
+        while len(self.points) < size:
             kinds = [self.add_line] * 2 + [self.add_circle] * 3 + [self.add_point] * 9
             try:
                 rng.choice(kinds if len(self.curves) > 1 else kinds[:5])(rng)
@@ -158,7 +158,12 @@ class Figure:
         named = rng.choice(list(self.points))
         self.steps.append(f"point {name} where {first} meets {second}{choice.format(named)}")
         found = crossings(self.curves[first], self.curves[second])
-        self.points[name], self.depths[name] = choose(found, choice, self.points[named]), depth
+        point = choose(found, choice, self.points[named])
+        # Without a limit, a figure can pile up on one point and never grow a circle.
+        if sum(distance(point, other) < TINY for other in self.points.values()) > 2:
+            self.steps.pop()
+            return
+        self.points[name], self.depths[name] = point, depth
         if len(found) == 2:
             self.choices.add(choice)
 
