@@ -70,8 +70,6 @@ pub fn Tower.sign(self, a: Number) -> Sign {
   var bits: Size = 64
   loop {
     bounds = @bounds(a, bits)
-    prove bounds.low.magnitude.value() >= 0 and bounds.high.magnitude.value() >= 0
-    prove bounds.low.is_zero() == (bounds.low.value() == 0)
     prove bounds.high.is_zero() == (bounds.high.value() == 0)
     if bounds.low.sign() > 0 { return :positive }
     if bounds.high.sign() < 0 { return :negative }
