@@ -81,3 +81,10 @@ test "a false claim about points and lines says how far it misses" {
 
   expect said_of(each("A is on MM", "AB is parallel to CC")) fails worksheet.Mistake { .. }
 }
+
+test "a point that's too much work to write doesn't cost the verdict" {
+  sheet = "given A = (0, 0)\ngiven B = (1/1{"0".repeat(200_000)}, 0)\nclaim A = A"
+  written = text(check.check(reader.read(sheet)), :decimals)
+  expect written.contains("  B is too much work to write in decimals, given\n")
+  expect written.ends_with("\nCORRECT: every claim is exactly true in this figure.\n")
+}

@@ -73,3 +73,14 @@ test "every whole number of degrees that can be drawn is confirmed, and a hair m
       and miss.gap.size_text() == "1 × 10^-70"
   }
 }
+
+test "equal angles that are too much work to compare are undecided, and not wrong" {
+  set_time_limit(120s)
+  huge = Number.whole(Integer.from_int(1).shl(500_000))
+  east = Point { x: Number.from_int(1), y: Number.from_int(0) }
+  drawn = Angle.between(Tower.new(), east, Point { x: huge, y: huge }, Ratio.whole(1))
+  stated = Angle.degrees(Ratio.whole(45))
+  expect not is_plainly_apart(Tower.new(), :angles(drawn, stated))
+  expect angle.are_equal(Tower.new(), drawn, stated) fails TooMuchWork {}
+  expect judge(Tower.new(), :angles(drawn, stated)) == :undecided
+}
