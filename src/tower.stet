@@ -12,9 +12,12 @@ pub type Sign = negative | zero | positive
 
 // `depths[k]` is how deeply root k is nested: 1 for √2, and 2 for √(1 + √2).
 pub type Tower { pub readonly radicands: List<Number> = [], depths: List<Size> = [] }
-  // No root stands more than six deep, and each is deeper than every root that's inside it.
+  // No root stands more than six deep, and each is just one deeper than the deepest inside it.
   claim @depths.size == @radicands.size and every depth in @depths { 1 <= depth <= 6 }
   claim every root, radicand in @radicands { is_shallower(radicand, @depths, @depths[root]) }
+  claim every root, radicand in @radicands {
+    @depths[root] == 1 or not is_shallower(radicand, @depths, @depths[root] - 1)
+  }
 
 // Says whether every root in the number is one of the tower's, and is less deep than the limit.
 spec fn is_shallower(number: Number, depths: [Size], limit: Int) -> Bool {
