@@ -9,7 +9,7 @@
   a few dozen steps can ask for years of arithmetic. So one calculation may do only a fixed amount
   of work, a few seconds' worth, and past that the answer is undecided. Numbers of some 100,000
   digits reach that limit, and so do about 28 unrelated roots in one figure. A point that depends on
-  some 8 roots or more can reach it too, however shallow they are, since each doubles its terms.
+  some 8 roots or more can reach it within the supported depth, since each root doubles its terms.
 
 ## Rules that must always hold
 1. A claim is confirmed only by exact calculation. A near miss never passes, however near it is.

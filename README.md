@@ -58,18 +58,36 @@ Where two curves meet twice, say which point you mean: `upper`, `lower`, `left`,
 Stet does the geometry and the judging. Python's `fractions` and `math.isqrt` do the arithmetic, in
 src/arithmetic.py, which gives every number one exact form. No float is used in either.
 
-**Proved,** whatever the Python answers:
+**Proved,** whatever the Python answers, for a run that ends without a crash:
 - Two lengths are confirmed just when their squares have the same exact form. Two angles are confirmed
-  only when the exact comparison of angles says so.
-- A claim misses only with bounds on the gap that leave out zero.
-- If a step needs a root that's too deep, the construction is undecided, and so is every claim.
-- Every claim gets a verdict. A construction is correct just when it has claims and all are
-  confirmed, and not correct just when one misses.
+  only when the exact comparison of angles says so, and always once it has.
+- A claim misses only when the bounds on its two quantities have no value in common. The gap's bounds
+  are on the first quantity less the second, and leave out zero. So equal lengths and equal angles are
+  never marked wrong, as long as Python's bounds hold.
+- The bounds on a multiple of an angle are rounded outward, and a number gets a sign only from bounds
+  on it that leave out zero.
+- No root nests more than 6 deep. One is refused as too deep only if the search for it among the
+  earlier roots finds nothing, and it has a root inside it that's 6 deep.
+- If a step needs a root that's too deep, the construction is undecided, and so is every claim. A step
+  that can't be done is never passed over. In a finished figure, a claim is undecided only when a
+  calculation runs out of work.
+- Every claim gets its own verdict. A construction is correct just when it has claims and all are
+  confirmed, and not correct just when one misses. The exit code is that conclusion's, or 4 if the
+  report is lost, and a line that can't be understood or done gives 2.
 - A point is matched to an earlier one just when their coordinates have the same exact forms.
-- Of two crossings, neither is taken unless the worksheet makes a choice.
+- Of two crossings, neither is taken unless the worksheet makes a choice, and comparing the two by
+  that choice finds no tie. `not A` only chooses between them if the other one is exactly A.
 
-**Only tested:** the arithmetic itself, including that equal numbers have the same form and that
-bounds hold; how deep a root is; where curves cross, and which crossing a choice means; the exact
-comparison of angles; which quantities a claim compares; reading a worksheet; and the report and
-exit code. The tests include the regular 17-gon, and random constructions compared with separate
-400-digit geometry.
+**The proofs stop at Python's answers, and at the geometry. These are only tested:**
+- The arithmetic itself, including that equal numbers have the same form, and that bounds hold.
+- Where curves cross, which crossing the other choices mean, and which quantities a claim compares.
+- The exact comparison of angles.
+- Reading a worksheet, and the report's words and digits.
+- That a modest figure gets an answer. Nothing guarantees it: of random figures within the depth, all
+  1,000 with 20 points did, but about 1 in 100 with 30 points ran out of work.
+
+The tests include the regular 17-gon, and 40 random 20-point constructions that are compared with
+separate 400-digit geometry, on every kind of choice, claim and impossible step. To try more, run
+`PROGRAM=tmp/main test/model.py 1000`.
+
+**Checked as it runs:** Python's answers fit their types, and no lower bound is above its upper one.
