@@ -20,6 +20,12 @@ test "a claim that takes too much work is undecided, and hides no miss" {
   expect outcome_of(text + "claim AB = 2").conclusion() == :incorrect
 }
 
+test "a false claim on the line after a comment isn't overlooked" {
+  line_break = each("\r", "\u{2028}")
+  text = nested(0) + "claim AB = 1  # the base{line_break}claim AB = 2\n"
+  expect outcome_of(text).conclusion() == :incorrect
+}
+
 test "a modest figure with awkward coordinates gets an answer" {
   // Its last step asks whether a number with 1,000-digit terms is a square, among seven roots.
   text = """
