@@ -37,6 +37,32 @@ test "a file from Notepad keeps its line numbers" {
   expect sheet.steps.map(step => step.line_number) == [3]
 }
 
+// All that Unicode says has to end a line, and so all that an editor may show as doing so.
+table LineBreak       | written: Str {
+  line_feed           | "\n"
+  windows             | "\r\n"
+  carriage_return     | "\r"
+  vertical_tab        | "\u{b}"
+  form_feed           | "\u{c}"
+  next_line           | "\u{85}"
+  line_separator      | "\u{2028}"
+  paragraph_separator | "\u{2029}"
+}
+
+data Written { has_claim: Bool, has_comment: Bool, ending: LineBreak }
+
+test "every claim is read, with its line number, however the lines end" (lines: List<Written>) {
+  var text: Text = start, line_numbers = List<Int>()
+  for index, line in lines {
+    text.add(if line.has_claim { "claim A = A" } else { " " })
+    if line.has_comment { text.add("# claim A = B'") }
+    text.add(line.ending.written)
+    if line.has_claim { line_numbers.push(5 + index) }
+  }
+
+  expect read(text).claims.map(about => about.line_number) == line_numbers
+}
+
 test "a mistake says where it is and what was expected" {
   expect complaint("draw AB") == "5: expected given, line, circle, point or claim"
   expect complaint("line AC") == `5: after "line AC": there's no point C yet`
