@@ -21,6 +21,7 @@
 6. The checker never guesses which of two crossings the child meant.
 
 ## Other rules
+- A line, and so a comment, ends at any of Unicode's line breaks, such as a lone CR.
 - A decimal means exactly what's written, so 0.333 isn't a third.
 - A name has to be introduced above the line that uses it, and can't be used for a second point or
   circle. A line may be drawn again, and AB and BA are the same line.

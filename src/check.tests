@@ -156,8 +156,9 @@ test "a damaged worksheet is checked or refused, and never crashes" (position: u
   index = Int(position) % bytes.size
   if new_byte is some(byte) { bytes[index] = byte } else { bytes.truncate(index) }
   text = bytes.utf8_lossy()
+  added_lines = if new_byte is some('\r' | 0x0b | 0x0c) { 1 } else { 0 }
   _ = outcome_of(text) catch mistake {
-    expect 1 <= mistake.line_number <= text.lines().size
+    expect 1 <= mistake.line_number <= text.lines().size + added_lines
     return
   }
 }

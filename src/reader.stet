@@ -17,7 +17,7 @@ type Names { points: Set<Text> = Set(), circles: Set<Text> = Set(), lines: Map<T
 
 pub fn read(text: Str) -> Worksheet {
   var names = Names {}, steps = List<Step>(), claims = List<Claim>()
-  for index, line in text.trim_prefix("\u{feff}").lines() {
+  for index, line in with_plain_line_breaks(text).lines() {
     line_number = index + 1
     var input = scan.new(line.cut('#').0)
     if input.skip_to_token() is none { continue }
@@ -35,6 +35,16 @@ pub fn read(text: Str) -> Worksheet {
   }
 
   Worksheet { steps, claims }
+}
+
+// A comment has to end wherever an editor may show a new line, or it could hide a claim.
+fn with_plain_line_breaks(text: Str) -> Text {
+  var plain = text.replace("\r\n", "\n")
+  for line_break in ["\r", "\u{b}", "\u{c}", "\u{85}", "\u{2028}", "\u{2029}"] {
+    plain = plain.replace(line_break, "\n")
+  }
+
+  plain
 }
 
 fn with_place(error: scan.ParseError, line: Str) -> Text {
