@@ -101,6 +101,50 @@ test "a modest figure whose last point mixes eight roots gets an answer" {
   expect outcome_of(text).conclusion() == :correct
 }
 
+test "a point that's well off a line misses, in a modest figure with long numbers" {
+  // Dividing by the line's length exactly would take numbers of 30,000 digits.
+  set_time_limit(120s)
+  text = """
+    given P0 = (1, 1.5)
+    given P1 = (0.1, -0.25)
+    given P2 = (-2/3, 1.5)
+    circle c4 center P1 through P0
+    circle c5 center P1 radius P0P2
+    circle c6 center P2 through P0
+    point P3 where c4 meets c6, nearer to P0
+    circle c8 center P1 through P2
+    line P3P1
+    point P4 where c8 meets c6, left
+    circle c11 center P4 through P1
+    point P5 where c5 meets c6, right
+    line P5P4
+    point P6 where c6 meets P3P1, right
+    circle c16 center P6 through P5
+    circle c18 center P5 through P3
+    point P7 where c8 meets c16, farther from P5
+    point P8 where c11 meets c4, farther from P3
+    point P9 where P5P4 meets P3P1, not P3
+    line P5P7
+    circle c26 center P7 through P8
+    point P10 where c11 meets c26, upper
+    point P11 where c11 meets c26, nearer to P2
+    circle c29 center P11 through P6
+    line P10P7
+    point P12 where c18 meets P5P4, left
+    point P13 where c8 meets P3P1, lower
+    point P14 where P10P7 meets c29, right
+    circle c35 center P9 radius P5P11
+    circle c36 center P14 radius P12P13
+    point P16 where c35 meets P10P7, upper
+    line P12P8
+    point P17 where P5P7 meets c36, farther from P16
+    point P19 where c29 meets P12P8, upper
+    claim P19 is on P17P16
+    """
+
+  expect outcome_of(text).rulings[0].verdict is :missed(miss) and miss.gap.size_text() == "1.78058"
+}
+
 const triangle: [u8] = embed "../examples/triangle.txt"
 const pentagon: [u8] = embed "../examples/pentagon.txt"
 const seventeen: [u8] = embed "../examples/seventeen.txt"
