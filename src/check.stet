@@ -1,5 +1,5 @@
 // Checks a whole worksheet: draws its figure, and then judges each claim about it.
-import ./arithmetic { TooMuchWork }
+import ./arithmetic { Arithmetic, TooMuchWork }
 import ./figure { Figure, Stop }
 import ./meaning { NoDirection }
 import ./tower
@@ -53,6 +53,10 @@ fn rule_on(drawn: Figure, about: Claim) -> Verdict {
         statement == about.statement and verdict.judge(drawn.tower, compared) returned result
       }
   }
+
+  // Only fractions are divided. Dividing by a number with roots can double its digits for each of
+  // them, which would leave a plain miss undecided.
+  claim before Arithmetic.divide(radicands, _, _) { radicands.is_empty() }
 
   comparison = meaning.comparison(drawn, about.statement) catch e {
     match e {

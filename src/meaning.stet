@@ -1,6 +1,6 @@
 // Turns a claim about a figure into the two quantities that are equal just when it's true.
 import ./angle { Angle }
-import ./arithmetic { Number }
+import ./arithmetic { Arithmetic, Number }
 import ./figure { Figure }
 import ./geometry { Point }
 import ./ratio { Ratio }
@@ -35,7 +35,7 @@ fn against_zero(take distance_squared: Number) -> Comparison {
 }
 
 fn squared_from_middle(drawn: Figure, point: Point, segment: Segment) -> Number {
-  half = drawn.tower.divide(Number.from_int(1), Number.from_int(2))
+  half = Arithmetic.divide([], Number.from_int(1), Number.from_int(2))
   ends = drawn.position(segment.start).plus(drawn.position(segment.end))
   geometry.distance_squared(drawn.tower, point, geometry.scaled(drawn.tower, ends, half))
 }
