@@ -60,9 +60,7 @@ pub fn Angle.bounds(self, tower: Tower, bits: Size) -> Bounds {
     result.low.is_zero() and result.high.is_zero()
   }
 
-  if @is_zero(tower) {
-    return Bounds { low: Integer.from_int(0), high: Integer.from_int(0) }
-  }
+  if @is_zero(tower) { return Bounds.zero() }
 
   straight = Integer.from_int(180).shl(bits)
   unscaled = if @direction.y.is_zero() {

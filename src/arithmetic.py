@@ -224,6 +224,12 @@ class Calculation:
         # x isn't negative, even where a coarse bound on it is.
         return isqrt(max(low, 0) << bits), isqrt(high << bits) + 1
 
+    def enclose_quotient(self, x, y, bits):
+        """The same for x / √y."""
+        known_roots = {}
+        above, below = self.enclose(x, bits, known_roots), self.enclose_root(y, bits, known_roots)
+        return divide_bounds(above, below, bits)
+
     def enclose_angle(self, x, y, bits):
         """Archimedes' method. Halve the angle and a right angle until both are tiny, trap each
         between its sine and its tangent, and compare the two."""
@@ -332,14 +338,22 @@ def small_square_part(n):
     return part, n
 
 
+def divide_bounds(above, below, bits):
+    """Divides by a positive number. Returns None if the bounds on that don't leave out zero."""
+    if below[0] <= 0:
+        return None
+    quotients = [(a << bits) // b for a in above for b in below]
+    return min(quotients), max(quotients) + 1
+
+
 def tighten(bits, enclose):
-    """Calls `enclose` with more and more spare bits, until its bounds are at most 2 apart."""
+    """Calls `enclose` with more and more spare bits, until it has bounds at most 2 apart."""
     spare = 32
     while True:
-        low, high = enclose(bits + spare)
-        low, high = low >> spare, -(-high >> spare)
-        if high - low <= 2:
-            return Bounds(low, high)
+        if found := enclose(bits + spare):
+            low, high = found[0] >> spare, -(-found[1] >> spare)
+            if high - low <= 2:
+                return Bounds(low, high)
         spare *= 2
 
 
@@ -378,6 +392,11 @@ def bounds(radicands, a, bits):
 def root_bounds(radicands, a, bits):
     calculation, x = Calculation(radicands), decode(a)
     return tighten(bits, lambda working_bits: calculation.enclose_root(x, working_bits, {}))
+
+
+def quotient_bounds(radicands, a, b, bits):
+    calculation, x, y = Calculation(radicands), decode(a), decode(b)
+    return tighten(bits, lambda working_bits: calculation.enclose_quotient(x, y, working_bits))
 
 
 def angle_bounds(radicands, x, y, bits):

@@ -37,12 +37,20 @@ pub port Arithmetic {
   // The same for the square root of `a`, which can't be negative. The tower needn't have that root.
   root_bounds(radicands: [Number], a: Number, bits: Size) readonly -> Bounds fails TooMuchWork
 
+  // The same for `a` divided by the square root of `b`, which has to be positive.
+  quotient_bounds(radicands: [Number], a: Number, b: Number, bits: Size) readonly -> Bounds
+    fails TooMuchWork
+
   // The same for the degrees from the x axis to the point (x, y), where y is positive.
   angle_bounds(radicands: [Number], x: Number, y: Number, bits: Size) readonly -> Bounds
     fails TooMuchWork
 }
 
 pub data Bounds { low: Integer, high: Integer } where low.compare(high) <= 0
+
+pub fn Bounds.zero() -> Bounds {
+  Bounds { low: Integer.from_int(0), high: Integer.from_int(0) }
+}
 
 pub fn Number.whole(take n: Integer) -> Number {
   if n.is_zero() { return Number { terms: [] } }

@@ -20,8 +20,7 @@ pub fn comparison(drawn: Figure, statement: Statement) -> Comparison {
     :same_point(start, end) => against_zero(drawn.length_squared(Segment { start, end }))
     :midpoint(point, segment) =>
       against_zero(squared_from_middle(drawn, drawn.position(point), segment))
-    :on_line(point, segment) =>
-      against_zero(squared_from_line(drawn, drawn.position(point), segment))
+    :on_line(point, segment) => height_above(drawn, drawn.position(point), segment)
     :on_circle(point, name) => {
       :circle(circle) = drawn.curve(name) else panic("only a circle has a lower-case name")
       from_center = geometry.distance_squared(drawn.tower, circle.center, drawn.position(point))
@@ -40,10 +39,10 @@ fn squared_from_middle(drawn: Figure, point: Point, segment: Segment) -> Number 
   geometry.distance_squared(drawn.tower, point, geometry.scaled(drawn.tower, ends, half))
 }
 
-fn squared_from_line(drawn: Figure, point: Point, segment: Segment) -> Number {
+fn height_above(drawn: Figure, point: Point, segment: Segment) -> Comparison {
   along = direction(drawn, segment.start, segment.end)
   area = geometry.cross(drawn.tower, along, point.minus(drawn.position(segment.start)))
-  drawn.tower.divide(drawn.tower.square(area), drawn.length_squared(segment))
+  :height(drawn.tower.abs(area), drawn.length_squared(segment))
 }
 
 fn squared(drawn: Figure, length: Length) -> Number {

@@ -50,6 +50,11 @@ pub fn Tower.root_bounds(self, a: Number, bits: Size) -> Bounds {
   Arithmetic.root_bounds(@radicands, a, bits)
 }
 
+// The same for `a` divided by the square root of `b`, which has to be positive.
+pub fn Tower.quotient_bounds(self, a: Number, b: Number, bits: Size) -> Bounds {
+  Arithmetic.quotient_bounds(@radicands, a, b, bits)
+}
+
 // The same for the degrees from the x axis to the point (x, y), where y is positive.
 pub fn Tower.angle_bounds(self, x: Number, y: Number, bits: Size) -> Bounds {
   Arithmetic.angle_bounds(@radicands, x, y, bits)

@@ -117,7 +117,13 @@ test "bounds hold to their last bit" (plain: i32, times: i32, radicand: u8, bits
     of_root
   }
 
-  for bounds in [tower.bounds(x, bits), with_sign] {
+  // x times the root of 7, divided by the root of 7, is x again.
+  multiple = tower.multiply(x, tower.square_root(whole(7)))
+  for bounds in [
+    tower.bounds(x, bits),
+    with_sign,
+    tower.quotient_bounds(multiple, whole(7), bits),
+  ] {
     expect compare_with_root(bounds.low.mul_int(3).sub(scaled_plain), scaled_times, radicand) <= 0
     expect compare_with_root(bounds.high.mul_int(3).sub(scaled_plain), scaled_times, radicand) >= 0
     expect bounds.high.sub(bounds.low).compare(Integer.from_int(2)) <= 0
@@ -148,6 +154,9 @@ test "bounds hold when a term is smaller than their last spare bit" {
     (above, below) = (whole(5).plus(hair), whole(5).minus(hair))
     expect tower.bounds(above, 0).high.compare(Integer.from_int(6)) >= 0
     expect tower.bounds(below, 0).low.compare(Integer.from_int(4)) <= 0
+    expect tower.quotient_bounds(above, whole(25), 0).high.compare(Integer.from_int(2)) >= 0
+    expect tower.quotient_bounds(below, whole(25), 0).low.compare(Integer.from_int(0)) <= 0
+    expect tower.quotient_bounds(hair, tower.square(hair), 0).high.sign() > 0
     expect tower.angle_bounds(whole(5), above, 0).high.compare(Integer.from_int(46)) >= 0
     expect tower.angle_bounds(whole(5), below, 0).low.compare(Integer.from_int(44)) <= 0
   }

@@ -5,8 +5,10 @@ import ./arithmetic { Arithmetic, Bounds, Number, TooMuchWork }
 import ./estimate { Estimate }
 import ./tower { Tower }
 
-// Two lengths are given by their squares.
-pub type Comparison = lengths(Number, Number) | angles(Angle, Angle)
+pub type Comparison =
+  | lengths(Number, Number)  // Each is given by its square.
+  | angles(Angle, Angle)
+  | height(area: Number, base_squared: Number)  // A parallelogram's, which is compared with zero.
 
 pub type Verdict = confirmed | missed(Miss) | undecided
 
@@ -16,6 +18,9 @@ pub data Miss { gap: Estimate, first: Estimate? }
 pub fn judge(tower: Tower, comparison: Comparison) -> Verdict {
   // Two lengths are confirmed just when their squares have the same exact form.
   claim if comparison is :lengths(first, second) { (result == :confirmed) == (first == second) }
+
+  // A height is confirmed to be zero just when the area's exact form is.
+  claim if comparison is :height(area, _) { (result == :confirmed) == area.terms.is_empty() }
 
   // Two angles are confirmed only when the exact comparison of those angles says so.
   claim if comparison is :angles(first, second) and result == :confirmed {
@@ -67,6 +72,7 @@ fn is_shown_equal(tower: Tower, comparison: Comparison) -> Bool {
   match comparison {
     :lengths(first, second) => first == second
     :angles(first, second) => angle.are_equal(tower, first, second) catch TooMuchWork(_) { false }
+    :height(area, _) => area.is_zero()
   }
 }
 
@@ -75,6 +81,8 @@ fn gap_bounds(tower: Tower, comparison: Comparison, bits: Size) -> Bounds {
     :lengths(first, second) =>
       difference(tower.root_bounds(first, bits), tower.root_bounds(second, bits))
     :angles(first, second) => difference(first.bounds(tower, bits), second.bounds(tower, bits))
+    :height(area, base_squared) =>
+      difference(tower.quotient_bounds(area, base_squared, bits), Bounds.zero())
   }
 }
 
@@ -83,6 +91,8 @@ spec fn is_first(tower: Tower, comparison: Comparison, bits: Size, bounds: Bound
   match comparison {
     :lengths(first, _) => Arithmetic.root_bounds(tower.radicands, first, bits) returned bounds
     :angles(first, _) => Angle.bounds(first, tower, bits) returned bounds
+    :height(area, base_squared) =>
+      Arithmetic.quotient_bounds(tower.radicands, area, base_squared, bits) returned bounds
   }
 }
 
@@ -90,6 +100,7 @@ spec fn is_second(tower: Tower, comparison: Comparison, bits: Size, bounds: Boun
   match comparison {
     :lengths(_, second) => Arithmetic.root_bounds(tower.radicands, second, bits) returned bounds
     :angles(_, second) => Angle.bounds(second, tower, bits) returned bounds
+    :height(_, _) => bounds.low.value() == 0 and bounds.high.value() == 0
   }
 }
 
@@ -135,5 +146,7 @@ fn measure_first(tower: Tower, comparison: Comparison) -> Estimate? {
     :angles(first, _) => {
       if first.is_zero(tower) { none } else { estimate.sharpen(bits => first.bounds(tower, bits)) }
     }
+    :height(area, base_squared) =>
+      estimate.sharpen(bits => tower.quotient_bounds(area, base_squared, bits))
   }
 }
