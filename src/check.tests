@@ -145,6 +145,14 @@ test "a point that's well off a line misses, in a modest figure with long number
   expect outcome_of(text).rulings[0].verdict is :missed(miss) and miss.gap.size_text() == "1.78058"
 }
 
+test "a plain angle is judged in a very small figure" {
+  set_time_limit(120s)
+  side = "0.{"0".repeat(1500)}1"
+  text = "given A = (0, 0)\ngiven B = ({side}, 0)\ngiven C = (0, {side})\n"
+  expect outcome_of(text + "claim angle ABC = 40").conclusion() == :incorrect
+  expect outcome_of(text + "claim angle ABC = 45").conclusion() == :correct
+}
+
 const triangle: [u8] = embed "../examples/triangle.txt"
 const pentagon: [u8] = embed "../examples/pentagon.txt"
 const seventeen: [u8] = embed "../examples/seventeen.txt"
