@@ -51,3 +51,25 @@ test "an angle's size agrees with atan2" (x: i32, y: Height) {
     size.bounds.low.divide_to_float(Integer.from_int(1).shl(size.bits)) else panic("it fits")
   expect (degrees / F64(y).atan2(F64(x)).to_degrees() - 1.0).abs() < 1e-11
 }
+
+type Exponent = Int where 0 <= it <= 8000
+
+// Returns the number to the power of n.
+fn power(tower: Tower, number: Number, n: Size) -> Number {
+  if n == 0 { return Number.from_int(1) }
+  even = tower.square(power(tower, number, n / 2))
+  if n % 2 == 0 { even } else { tower.multiply(even, number) }
+}
+
+test "an angle's bounds don't depend on its arm's length" (way: Compass, n: Exponent, grows: Bool) {
+  set_time_limit(120s)
+
+  // The powers of √2 - 1 are tiny, and are written with huge terms that nearly cancel.
+  var tower = Tower.new()
+  step = tower.square_root(Number.from_int(2)).plus(Number.from_int(if grows { 1 } else { -1 }))
+  arm = geometry.scaled(tower, at(way.x, way.y), power(tower, step, n))
+  bounds = Angle.between(tower, at(1, 0), arm, Ratio.whole(1)).bounds(tower, 64)
+  exact = Integer.from_int(way.degrees).shl(64)
+  expect bounds.low.compare(exact) <= 0 <= bounds.high.compare(exact)
+  expect bounds.high.sub(bounds.low).compare(Integer.from_int(2)) <= 0
+}
