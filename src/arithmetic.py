@@ -230,16 +230,18 @@ class Calculation:
         above, below = self.enclose(x, bits, known_roots), self.enclose_root(y, bits, known_roots)
         return divide_bounds(above, below, bits)
 
+    def enclose_cotangent(self, x, y, bits):
+        """The same for x / y."""
+        known_roots = {}
+        across, up = self.enclose(x, bits, known_roots), self.enclose(y, bits, known_roots)
+        return divide_bounds(across, up, bits)
+
     def enclose_angle(self, x, y, bits):
         """Archimedes' method. Halve the angle and a right angle until both are tiny, trap each
         between its sine and its tangent, and compare the two."""
-        known_roots = {}
-        across, up = self.enclose(x, bits, known_roots), self.enclose(y, bits, known_roots)
-        if up[0] <= 0:
-            return 0, 180 << bits
-
-        cotangents = [(a << bits) // b for a in across for b in up]
-        cotangent, cosecant = self.halve_often(min(cotangents), max(cotangents) + 1, bits)
+        # x and y may need thousands of spare bits, which would be far too many to halve with.
+        start = tighten(bits, lambda working_bits: self.enclose_cotangent(x, y, working_bits))
+        cotangent, cosecant = self.halve_often(start.low, start.high, bits)
         right_cotangent, right_cosecant = self.halve_often(0, 0, bits)
         low = (90 * right_cotangent << bits) // cosecant
         return low, (90 * right_cosecant << bits) // cotangent + 1
