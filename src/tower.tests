@@ -157,9 +157,22 @@ test "bounds hold when a term is smaller than their last spare bit" {
     expect tower.quotient_bounds(above, whole(25), 0).high.compare(Integer.from_int(2)) >= 0
     expect tower.quotient_bounds(below, whole(25), 0).low.compare(Integer.from_int(0)) <= 0
     expect tower.quotient_bounds(hair, tower.square(hair), 0).high.sign() > 0
+    expect tower.angle_bounds(whole(1), hair, 0).high.sign() > 0
+    expect tower.angle_bounds(whole(-1), hair, 0).low.compare(Integer.from_int(179)) <= 0
+    expect tower.angle_bounds(hair, whole(1), 0).low.compare(Integer.from_int(89)) <= 0
+    expect tower.angle_bounds(hair.negated(), whole(1), 0).high.compare(Integer.from_int(91)) >= 0
     expect tower.angle_bounds(whole(5), above, 0).high.compare(Integer.from_int(46)) >= 0
     expect tower.angle_bounds(whole(5), below, 0).low.compare(Integer.from_int(44)) <= 0
   }
+}
+
+// The method's own error is a margin for its rounding, but a small angle has little of that.
+test "bounds hold for a small angle that's a hair from a whole number of units" {
+  // At 8 bits a unit is 1/256 of a degree, whose tangent is 0.000068176924011659…
+  across = whole(1_000_000_000_000_000_000)
+  expect Tower.new().angle_bounds(across, whole(68_176_924_011_659), 8).low.sign() <= 0
+  above = Tower.new().angle_bounds(across, whole(68_176_924_011_660), 8)
+  expect above.high.compare(Integer.from_int(2)) >= 0
 }
 
 type Small = Int where 1 <= it <= 12
