@@ -82,6 +82,22 @@ test "a false claim about points and lines says how far it misses" {
   expect said_of(each("A is on MM", "AB is parallel to CC")) fails worksheet.Mistake { .. }
 }
 
+// Returns what the report says of one claim, when C is `rise` above the far end of AB.
+fn said_of_sliver(rise: Str, words: Str) -> Text {
+  sheet = "given A = (0, 0)\ngiven B = (1, 0)\ngiven C = (1, {rise})\nclaim {words}"
+  outcome = check.check(reader.read(sheet))
+  ruling_line(outcome.rulings[0], outcome).trim_prefix("{words}: ")
+}
+
+test "equal angles are confirmed, even if they're too thin to measure" {
+  expect said_of_sliver("1/1{"0".repeat(60_000)}", "angle BAC = angle CAB") == "confirmed exactly."
+}
+
+test "a miss is reported, even if the first quantity is too small to measure" {
+  expect said_of_sliver("1/1{"0".repeat(75_000)}", "BC = 1")
+    == "misses. The first length is too short by about 1."
+}
+
 test "a point that's too much work to write doesn't cost the verdict" {
   sheet = "given A = (0, 0)\ngiven B = (1/1{"0".repeat(200_000)}, 0)\nclaim A = A"
   written = text(check.check(reader.read(sheet)), :decimals)
