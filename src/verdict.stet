@@ -45,8 +45,13 @@ pub fn judge(tower: Tower, comparison: Comparison) -> Verdict {
   // on the two that have no value in common.
   claim if result is :missed(miss) { were_seen_apart(tower, comparison, miss.gap.bits) }
 
-  // A claim is left undecided only when a calculation runs out of work.
-  claim result != :undecided or gap_bounds failed TooMuchWork or measure_first failed TooMuchWork
+  // A claim is left undecided only when the gap itself is too much work to measure.
+  claim result != :undecided or gap_bounds failed TooMuchWork
+
+  // Angles that may be equal aren't given up on before the exact comparison has been tried.
+  claim if comparison is :angles(first, second) and result == :undecided {
+    angle.are_equal(tower, first, second) called or is_plainly_apart returned true
+  }
 
   {
     if not is_plainly_apart(tower, comparison) and is_shown_equal(tower, comparison) {
