@@ -5,7 +5,7 @@ import ./estimate
 import ./figure { Figure, Limit, Mark }
 import ./formula
 import ./tower { Tower, max_nesting }
-import ./verdict { Miss }
+import ./verdict { Amount, Miss }
 import ./worksheet { Statement }
 
 // How coordinates are written. It has no bearing on any verdict.
@@ -75,15 +75,14 @@ fn ruling_line(ruling: Ruling, outcome: Outcome) -> Text {
 
 fn how_far(statement: Statement, miss: Miss) -> Text {
   gap = "about {miss.gap.size_text()}"
-  first = miss.first.map(size => "about {size.size_text()}") else "0"
   match statement {
     :equal_lengths(_, _) => {
       way = if miss.gap.is_positive() { "long" } else { "short" }
-      "The first length is {first}, which is too {way} by {gap}"
+      "The first length is {size_clause(miss.first, "")}too {way} by {gap}"
     }
     :equal_angles(_, _) => {
       way = if miss.gap.is_positive() { "wide" } else { "narrow" }
-      "The first angle is {first} degrees, which is too {way} by {gap} degrees"
+      "The first angle is {size_clause(miss.first, " degrees")}too {way} by {gap} degrees"
     }
     :parallel(_, _) => "The lines are {gap} degrees from parallel"
     :perpendicular(_, _) => "The lines are {gap} degrees from a right angle"
@@ -93,6 +92,15 @@ fn how_far(statement: Statement, miss: Miss) -> Text {
     :on_circle(point, _) => {
       "{point} is {gap} {if miss.gap.is_positive() { "outside" } else { "inside" }} the circle"
     }
+  }
+}
+
+// Returns words such as "about 60 degrees, which is ".
+fn size_clause(amount: Amount, unit: Str) -> Text {
+  match amount {
+    :zero => "0{unit}, which is "
+    :about(size) => "about {size.size_text()}{unit}, which is "
+    :too_much_work => ""
   }
 }
 

@@ -12,8 +12,10 @@ pub type Comparison =
 
 pub type Verdict = confirmed | missed(Miss) | undecided
 
-// `gap` is the first quantity less the second. `first` is none if that quantity is exactly zero.
-pub data Miss { gap: Estimate, first: Estimate? }
+// `gap` is the first quantity less the second.
+pub data Miss { gap: Estimate, first: Amount }
+
+pub type Amount = zero | about(Estimate) | too_much_work
 
 pub fn judge(tower: Tower, comparison: Comparison) -> Verdict {
   // Two lengths are confirmed just when their squares have the same exact form.
@@ -37,7 +39,7 @@ pub fn judge(tower: Tower, comparison: Comparison) -> Verdict {
   claim if result is :missed(miss) { is_gap(tower, comparison, miss.gap.bits, miss.gap.bounds) }
 
   // The size that's shown beside them is the first quantity's.
-  claim if result is :missed(miss) and miss.first is some(size) {
+  claim if result is :missed(miss) and miss.first is :about(size) {
     is_first(tower, comparison, size.bits, size.bounds)
   }
 
@@ -59,7 +61,8 @@ pub fn judge(tower: Tower, comparison: Comparison) -> Verdict {
     }
 
     gap = estimate.sharpen(bits => gap_bounds(tower, comparison, bits))
-    Verdict.missed(Miss { gap, first: measure_first(tower, comparison) })
+    first = measure_first(tower, comparison) catch TooMuchWork(_) { Amount.too_much_work }
+    Verdict.missed(Miss { gap, first })
   } catch TooMuchWork(_) {
     :undecided
   }
@@ -67,9 +70,10 @@ pub fn judge(tower: Tower, comparison: Comparison) -> Verdict {
 
 // An angle such as 51.4286° would take an enormous exact calculation, so bounds get the first try.
 fn is_plainly_apart(tower: Tower, comparison: Comparison) -> Bool {
+  if comparison is not :angles(_, _) { return false }
   bits = 256
-  comparison is :angles(_, _)
-    and Estimate { bounds: gap_bounds(tower, comparison, bits), bits }.excludes_zero()
+  bounds = gap_bounds(tower, comparison, bits) catch TooMuchWork(_) { return false }
+  Estimate { bounds, bits }.excludes_zero()
 }
 
 // False doesn't mean that they differ, since the calculation may have been given up.
@@ -143,15 +147,13 @@ fn difference(a: Bounds, b: Bounds) -> Bounds {
   Bounds { low: a.low.sub(b.high), high: a.high.sub(b.low) }
 }
 
-fn measure_first(tower: Tower, comparison: Comparison) -> Estimate? {
+fn measure_first(tower: Tower, comparison: Comparison) -> Amount {
   match comparison {
-    :lengths(first, _) => {
-      if first.is_zero() { none } else { estimate.sharpen(bits => tower.root_bounds(first, bits)) }
-    }
-    :angles(first, _) => {
-      if first.is_zero(tower) { none } else { estimate.sharpen(bits => first.bounds(tower, bits)) }
-    }
+    :lengths(first, _) if first.is_zero() => :zero
+    :lengths(first, _) => :about(estimate.sharpen(bits => tower.root_bounds(first, bits)))
+    :angles(first, _) if first.is_zero(tower) => :zero
+    :angles(first, _) => :about(estimate.sharpen(bits => first.bounds(tower, bits)))
     :height(area, base_squared) =>
-      estimate.sharpen(bits => tower.quotient_bounds(area, base_squared, bits))
+      :about(estimate.sharpen(bits => tower.quotient_bounds(area, base_squared, bits)))
   }
 }

@@ -9,7 +9,7 @@ fn lengths(first_squared: Int, second_squared: Int) -> Comparison {
 test "a miss says how far and which way" {
   :missed(miss) = judge(Tower.new(), lengths(2, 4)) else panic("√2 isn't 2")
   expect miss.gap.is_negative() and miss.gap.size_text() == "0.585786"
-  expect miss.first?.size_text() == "1.41421"
+  expect miss.first is :about(first) and first.size_text() == "1.41421"
 }
 
 test "lengths that agree to a thousand places still miss" {
