@@ -24,6 +24,16 @@ pub fn check(sheet: Worksheet) -> Outcome {
   // Every claim gets a ruling, in order.
   claim if succeeds { result.rulings.map(ruling => ruling.about) == sheet.claims }
 
+  // The figure is the one that all of the steps draw, and it stopped just where that did.
+  claim if succeeds {
+    any figure.draw(steps) returned made {
+      steps == sheet.steps and identical(made.0, result.drawn) and made.1 == result.stopped
+    }
+  }
+
+  // A worksheet is refused just when one of its steps or claims is.
+  claim fails == (figure.draw failed _ or rule_on failed _)
+
   // A construction whose roots nest too deeply is undecided.
   claim (succeeds and result.conclusion() == :undecided)
     or not tower.Tower.square_root failed tower.TooDeeplyNested
@@ -49,8 +59,10 @@ fn rule_on(drawn: Figure, about: Claim) -> Verdict {
   // The verdict is the judge's, on what this claim compares, unless that's too much to work out.
   claim if succeeds {
     (result == :undecided and meaning.comparison failed TooMuchWork)
-      or any meaning.comparison(_, statement) returned compared {
-        statement == about.statement and verdict.judge(drawn.tower, compared) returned result
+      or any meaning.comparison(of, statement) returned compared {
+        identical(of, drawn)
+          and statement == about.statement
+          and verdict.judge(drawn.tower, compared) returned result
       }
   }
 

@@ -42,6 +42,11 @@ pub fn draw(steps: [Step]) -> (Figure, Stop?) {
     }
   }
 
+  // In a finished figure, each step was carried out as it's written.
+  claim if succeeds and result.1 is none {
+    every step in steps { Figure.carry_out(_, step.action) returned _ }
+  }
+
   var figure = Figure {}
   for step in steps {
     line_number = step.line_number
@@ -85,6 +90,13 @@ pub fn Figure.earlier_twin(self, index: Size) -> Size? {
 }
 
 fn Figure.carry_out(edit self, action: Action) {
+  // A new point gets its name, and is put where its two curves were found to meet.
+  claim if succeeds and action is :point(name, meeting) {
+    @marks.last() is some(mark)
+      and mark.name == name
+      and Figure.meet(_, meeting) returned mark.position
+  }
+
   match action {
     :given(name, x, y) => {
       @marks.push(Mark { name, position: Point { x: x.number(), y: y.number() }, is_given: true })
@@ -107,6 +119,11 @@ fn Figure.carry_out(edit self, action: Action) {
 }
 
 fn Figure.meet(edit self, meeting: Meeting) -> Point {
+  // The point is picked from the crossings that were found, by the worksheet's own choice.
+  claim if succeeds {
+    any geometry.crossings returned found { Figure.pick(_, found, meeting.choice) returned result }
+  }
+
   found = geometry.crossings(edit @tower, @curve(meeting.first), @curve(meeting.second))
   @pick(found, meeting.choice)
 }

@@ -50,6 +50,12 @@ fn main() -> u8 {
   // One that can't be understood or carried out is neither passed nor marked wrong.
   claim result == 2 or not (reader.read failed _ or check.check failed _)
 
+  // Nor is one that wasn't checked for another reason. Only `--help` and the like give 0 then.
+  claim result == 2 or check.check returned _ or cli.report returned result
+
+  // What's checked is the worksheet that was read.
+  claim before check.check(sheet) { reader.read returned sheet }
+
   options = cli.read<Options>("compass") catch e { return cli.report(e) }
   bytes = io.reader_or_stdin(options.file?.path()).read_all() catch e {
     return complain(not_checked, "{e}")

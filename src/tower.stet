@@ -105,6 +105,17 @@ pub fn Tower.square_root(edit self, a: Number) -> Number {
       earlier == old @radicands and @radicands == earlier + [radicand]
     }
 
+  // A root that isn't found is added, so one that's too deep to add gets no answer.
+  claim if succeeds {
+    Arithmetic.find_square_root returned some(_) or @radicands.size == old @radicands.size + 1
+  }
+
+  // The search is among all the earlier roots, and for this number without its square factor.
+  claim before Arithmetic.find_square_root(earlier, radicand) {
+    earlier == old @radicands
+      and any Arithmetic.pull_out_square(of) returned parts { of == a and parts.1 == radicand }
+  }
+
   // A root is only refused if it's new, and there's one six deep inside it.
   claim if fails TooDeeplyNested(_) {
     any Arithmetic.find_square_root(_, radicand) returned none {
