@@ -257,9 +257,20 @@ def draw_names(rng, figure, draw):
             return *names, rng.choice(list(figure.circles))
 
 
+def last_names(figure):
+    """Returns the last four places and the last circle, which tend to have the most roots."""
+    names = []
+    for name, point in reversed(figure.points.items()):
+        if all(distance(point, figure.points[later]) > TINY for later in names):
+            names.append(name)
+    return *names[:4], list(figure.circles)[-1]
+
+
 def claims(rng, figure):
-    """Yields each kind's number with a random claim, and with the nearest to true of many."""
+    """Yields each kind's number with a claim about random points, one about the last points, and
+    the nearest to true of many."""
     yield from enumerate(every_kind_of_claim(figure, *draw_names(rng, figure, rng.choices)))
+    yield from enumerate(every_kind_of_claim(figure, *last_names(figure)))
 
     with localcontext(prec=18):  # That's enough to search with.
         candidates = [draw_names(rng, figure, rng.sample) for _ in range(150)]
