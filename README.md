@@ -60,7 +60,8 @@ src/arithmetic.py, which gives every number one exact form. No float is used in 
 
 **Proved,** whatever the Python answers, for a run that ends without a crash:
 - Two lengths are confirmed just when their squares have the same exact form. Two angles are confirmed
-  only when the exact comparison of angles says so, and always once it has.
+  only when the exact comparison of angles says so, and always once it has. A point's height above a
+  line is confirmed to be zero just when the exact form of the area under it is.
 - A claim misses only when the bounds on its two quantities have no value in common. The gap's bounds
   are on the first quantity less the second, and leave out zero. So equal lengths and equal angles are
   never marked wrong, as long as Python's bounds hold.
@@ -69,22 +70,25 @@ src/arithmetic.py, which gives every number one exact form. No float is used in 
 - No root nests more than 6 deep. One is refused as too deep only if the search for it among the
   earlier roots finds nothing, and it has a root inside it that's 6 deep.
 - If a step needs a root that's too deep, the construction is undecided, and so is every claim. A step
-  that can't be done is never passed over. In a finished figure, a claim is undecided only when a
-  calculation runs out of work.
+  that's found to be impossible is never passed over, and claims are judged only once every step has
+  been carried out.
+- In a finished figure, a claim is undecided only if the work runs out on finding its two quantities,
+  or on measuring the gap between them. Angles that may be equal get their exact comparison first.
 - Every claim gets its own verdict. A construction is correct just when it has claims and all are
   confirmed, and not correct just when one misses. The exit code is that conclusion's, or 4 if the
-  report is lost, and a line that can't be understood or done gives 2.
+  report is lost. A file that can't be read, or a line that's refused, gives 2.
 - A point is matched to an earlier one just when their coordinates have the same exact forms.
 - Of two crossings, neither is taken unless the worksheet makes a choice, and comparing the two by
   that choice finds no tie. `not A` only chooses between them if the other one is exactly A.
 
 **The proofs stop at Python's answers, and at the geometry. These are only tested:**
 - The arithmetic itself, including that equal numbers have the same form, and that bounds hold.
-- Where curves cross, which crossing the other choices mean, and which quantities a claim compares.
+- Where curves cross, which steps are impossible, which crossing the other choices mean, and which
+  quantities a claim compares.
 - The exact comparison of angles.
 - Reading a worksheet, and the report's words and digits.
 - That a modest figure gets an answer. Nothing guarantees it: of random figures within the depth, all
-  1,000 with 20 points did, but about 1 in 100 with 30 points ran out of work.
+  1,000 with 20 points did, but 7 of 500 with 30 points ran out of work on a step or a claim.
 
 The tests include the regular 17-gon, and 40 random 20-point constructions that are compared with
 separate 400-digit geometry, on every kind of choice, claim and impossible step. To try more, run
