@@ -74,7 +74,7 @@ fn rule_on(drawn: Figure, about: Claim) -> Verdict {
     match e {
       TooMuchWork(_) => return :undecided
       NoDirection(ends) => fail Mistake {
-        line_number: about.line_number,
+        line: about.line,
         message: "{ends.start} and {ends.end} are the same point, so they don't fix a direction",
       }
     }

@@ -1,5 +1,6 @@
 import ./reader
 import ./samples { nested }
+import ./worksheet
 
 fn outcome_of(text: Str) -> Outcome { check(reader.read(text)) }
 
@@ -10,7 +11,7 @@ test "a construction at the deepest level is judged" {
 
 test "one level deeper it's undecided, whatever is claimed" {
   outcome = outcome_of(nested(7) + each("claim BX7 = BY7", "claim BX7 = 1", "claim AB = 2", ""))
-  expect outcome.stopped == Stop { line_number: 32, limit: :too_deep }
+  expect outcome.stopped == Stop { line: worksheet.SourceLine { number: 32 }, limit: :too_deep }
   expect outcome.conclusion() == :undecided
 }
 
@@ -210,7 +211,7 @@ test "a damaged worksheet is checked or refused, and never crashes" (position: u
   text = bytes.utf8_lossy()
   added_lines = if new_byte is some('\r' | 0x0b | 0x0c) { 1 } else { 0 }
   _ = outcome_of(text) catch mistake {
-    expect 1 <= mistake.line_number <= text.lines().size + added_lines
+    expect 1 <= mistake.line.number <= text.lines().size + added_lines
     return
   }
 }

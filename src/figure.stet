@@ -2,7 +2,7 @@
 import ./arithmetic { Number, TooMuchWork }
 import ./geometry { Circle, Crossings, Curve, Line, Point }
 import ./tower { Sign, TooDeeplyNested, Tower }
-import ./worksheet { Action, Choice, Meeting, Mistake, Segment, Step }
+import ./worksheet { Action, Choice, Meeting, Mistake, Segment, SourceLine, Step }
 
 pub type Figure {
   pub readonly tower: Tower = Tower.new(),
@@ -16,7 +16,7 @@ pub data Mark { name: Text, position: Point, is_given: Bool }
 // Why the checker couldn't go on. Neither is the child's fault.
 pub type Limit = too_deep | too_much_work
 
-pub data Stop { line_number: Int, limit: Limit }
+pub data Stop { line: SourceLine, limit: Limit }
 
 // Why a step can't be done with a ruler and compass, or can't be done in just one way.
 table Obstacle     | message: Str {
@@ -49,15 +49,15 @@ pub fn draw(steps: [Step]) -> (Figure, Stop?) {
 
   var figure = Figure {}
   for step in steps {
-    line_number = step.line_number
+    line = step.line
     figure.carry_out(step.action) catch e {
       limit: Limit = match e {
-        Obstacle(obstacle) => fail Mistake { line_number, message: obstacle.message }
+        Obstacle(obstacle) => fail Mistake { line, message: obstacle.message }
         TooDeeplyNested(_) => :too_deep
         TooMuchWork(_) => :too_much_work
       }
 
-      return (figure, Stop { line_number, limit })
+      return (figure, Stop { line, limit })
     }
   }
 

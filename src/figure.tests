@@ -47,7 +47,7 @@ test "a step that can't be done, or can be done in two ways, is refused" {
     ("point P where c meets BC, not A", Obstacle.unhelpful_choice),
   ] {
     expect figure_of(line) fails Mistake(mistake)
-      and mistake == Mistake { line_number: 10, message: obstacle.message }
+      and mistake == Mistake { line: SourceLine { number: 10 }, message: obstacle.message }
   }
 }
 

@@ -1,4 +1,4 @@
-// compass [--formulas] [FILE]
+// compass [--formulas] [--problem PROBLEM] [FILE]
 //
 // Checks the construction in the named worksheet, or in standard input if there's none.
 import cli
@@ -7,14 +7,16 @@ import system
 import ./check
 import ./reader
 import ./report
+import ./worksheet { Mistake, NoClaim, Worksheet }
 
 // Checks a ruler-and-compass construction exactly.
 data Options {
   file: cli.File?,
-  formulas: Bool,  // write coordinates with square roots, and not as decimals
+  problem: cli.File?,  // check the worksheet as a method for this problem
+  formulas: Bool,      // write coordinates with square roots, and not as decimals
 }
 
-Options is cli.Cli { file as "FILE" }
+Options is cli.Cli { file as "FILE", problem as "--problem PROBLEM" }
 
 const not_checked = 2
 const output_lost = 4
@@ -29,6 +31,15 @@ table exit_code(conclusion: check.Conclusion) -> u8 {
 fn complain(code: u8, message: Str) -> u8 {
   io.report(code, "compass: {system.unquoted_line(message)}")
 }
+
+fn read_worksheet(options: Options) -> Worksheet {
+  problem_file = options.problem else return reader.read(read_text(options.file))
+  problem = read_text(problem_file)
+  reader.read_with_problem(problem, read_text(options.file))
+}
+
+// A stray byte does no harm in a comment, and is a mistake with a line number anywhere else.
+fn read_text(file: cli.File?) -> Text { io.reader_or_stdin(file?.path()).read_all().utf8_lossy() }
 
 fn main() -> u8 {
   // Once a worksheet has been checked, the exit code is its conclusion's, unless the report is
@@ -48,22 +59,21 @@ fn main() -> u8 {
   }
 
   // One that can't be understood or carried out is neither passed nor marked wrong.
-  claim result == 2 or not (reader.read failed _ or check.check failed _)
+  claim result == 2 or not (read_worksheet failed _ or check.check failed _)
 
   // Nor is one that wasn't checked for another reason. Only `--help` and the like give 0 then.
   claim result == 2 or check.check returned _ or cli.report returned result
 
   // What's checked is the worksheet that was read.
-  claim before check.check(sheet) { reader.read returned sheet }
+  claim before check.check(sheet) { read_worksheet returned sheet }
 
   options = cli.read<Options>("compass") catch e { return cli.report(e) }
-  bytes = io.reader_or_stdin(options.file?.path()).read_all() catch e {
-    return complain(not_checked, "{e}")
-  }
-
-  // A stray byte does no harm in a comment, and is a mistake with a line number anywhere else.
-  outcome = check.check(reader.read(bytes.utf8_lossy())) catch mistake {
-    return complain(not_checked, "line {mistake.line_number}: {mistake.message}")
+  outcome = check.check(read_worksheet(options)) catch e {
+    return complain(not_checked, match e {
+      io.Error(reason) => "{reason}"
+      Mistake(mistake) => mistake.description()
+      NoClaim(missing) => missing.description()
+    })
   }
 
   notation: report.Notation = if options.formulas { :formulas } else { :decimals }

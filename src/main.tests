@@ -1,5 +1,5 @@
 // These tests run the real main, and the real Python, on a simulated machine.
-import server/scenarios { CommandResult, run_command }
+import server/scenarios { CommandResult, run_command, write_file }
 import ./samples
 
 const triangle = """
@@ -116,5 +116,70 @@ test "a worksheet with no claim isn't called correct" with scenarios {
 test "coordinates can be written exactly" with scenarios {
   with_tool(() => {
     expect run_command("--formulas triangle.txt").stdout.contains("  C = (1/2, √3/2)\n")
+  })
+}
+
+fn run_with_problem(problem: Str, method: Str) -> CommandResult {
+  write_file("set.txt", problem)
+  write_file("child.txt", method)
+  run_command("--problem set.txt child.txt")
+}
+
+fn refusal(message: Str) -> CommandResult {
+  CommandResult { exit_code: 2, stderr: "compass: {message}\n" }
+}
+
+const apex_problem = """
+  given A = (0, 0)
+  given B = (2, 0)
+  circle c center A through B
+  claim AC = BC
+  claim C is on c
+
+  """
+
+test "a problem's claims are judged first, and then the child's" with scenarios {
+  method = "circle d center B through A\npoint C where c meets d, upper\nclaim angle BAC = 45\n"
+  stdout = """
+    Points, to 6 digits:
+      A = (0, 0), given
+      B = (2, 0), given
+      C = (1, 1.73205)
+
+    Claims:
+      AC = BC: confirmed exactly.
+      C is on c: confirmed exactly.
+      angle BAC = 45: misses. The first angle is about 60 degrees, which is too wide by about 15 degrees.
+
+    NOT CORRECT: 1 of 3 claims missed.
+
+    """
+
+  with_tool(() => {
+    expect run_with_problem(apex_problem, method) == CommandResult { exit_code: 1, stdout }
+    expect run_command("--problem set.txt", input: method) == CommandResult { exit_code: 1, stdout }
+  })
+}
+
+test "a message says when its line is the problem's" with scenarios {
+  with_tool(() => {
+    expect run_with_problem(apex_problem + "line AA", "point C where c meets c")
+      == refusal("problem line 6: these are the same point, so they don't fix a line")
+    expect run_with_problem(apex_problem, "point C where c meets c")
+      == refusal("line 1: these two lie on top of each other, so they meet everywhere")
+    expect run_with_problem(
+      apex_problem + "claim angle ABC = 60",
+      "line AB\npoint C where c meets AB, right",
+    ) == refusal("problem line 6: B and C are the same point, so they don't fix a direction")
+    expect run_with_problem(samples.nested(7) + "claim AB = 1", "").stdout
+      .contains("\nUNDECIDED: problem line 32 needs square roots")
+  })
+}
+
+test "a problem that's missing, or claims nothing, is refused" with scenarios {
+  with_tool(() => {
+    expect run_command("--problem x triangle.txt") == refusal("\"x\": no such file or folder")
+    expect run_with_problem("given A = (0, 0)", "claim A = A")
+      == refusal("the problem has no claim")
   })
 }

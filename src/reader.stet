@@ -3,8 +3,8 @@
 import scan { Scanner }
 import ./ratio { Ratio }
 import ./worksheet {
-  Action, Choice, Claim, Corner, Length, Meeting, Mistake, Opening, Segment, Statement, Step,
-  Worksheet,
+  Action, Choice, Claim, Corner, Length, Meeting, Mistake, NoClaim, Opening, Segment, Source,
+  SourceLine, Statement, Step, Worksheet,
 }
 
 const lower_case = ascii_set_where(c => c is 'a'..='z')
@@ -15,22 +15,62 @@ const number_bytes = ascii_set("0123456789./")
 // What the lines so far have named. `lines` leads from both AB and BA to the name that was drawn.
 type Names { points: Set<Text> = Set(), circles: Set<Text> = Set(), lines: Map<Text, Text> = Map() }
 
+// A line that has more than a comment on it.
+data Entry { line: SourceLine, text: Text }
+
 pub fn read(text: Str) -> Worksheet {
-  var names = Names {}, steps = List<Step>(), claims = List<Claim>()
+  var names = Names {}
+  names.read_entries(entries(text, :worksheet), allows_givens: true)
+}
+
+// Reads a parent's problem and a child's method as one worksheet.
+pub fn read_with_problem(problem: Str, method: Str) -> Worksheet {
+  problem_entries = entries(problem, :problem)
+  goal_entries = problem_entries.filter(entry => entry.is_claim())
+  var names = Names {}
+  setting =
+    names.read_entries(problem_entries.filter(entry => not entry.is_claim()), allows_givens: true)
+  if goal_entries.is_empty() { fail NoClaim { source: :problem } }
+
+  answer = names.read_entries(entries(method, :worksheet), allows_givens: false)
+
+  // The problem's claims are read last, since they may name what the child makes.
+  goals = names.read_entries(goal_entries, allows_givens: false)
+  Worksheet { steps: setting.steps + answer.steps, claims: goals.claims + answer.claims }
+}
+
+fn entries(text: Str, source: Source) -> List<Entry> {
+  var found = List<Entry>()
   for index, line in with_plain_line_breaks(text).lines() {
-    line_number = index + 1
-    var input = scan.new(line.cut('#').0)
+    words = line.cut('#').0
+    var input = scan.new(words)
     if input.skip_to_token() is none { continue }
+    found.push(Entry { line: SourceLine { source, number: index + 1 }, text: words })
+  }
+
+  found
+}
+
+fn Entry.is_claim(self) -> Bool {
+  var input = scan.new(@text)
+  eat(edit input, "claim")
+}
+
+fn Names.read_entries(edit self, written: [Entry], allows_givens: Bool) -> Worksheet {
+  var steps = List<Step>(), claims = List<Claim>()
+  for entry in written {
+    line = entry.line
+    var input = scan.new(entry.text)
     {
       if eat(edit input, "claim") {
-        claims.push(names.read_claim(edit input, line_number))
+        claims.push(@read_claim(edit input, line))
       } else {
-        steps.push(Step { line_number, action: names.read_action(edit input) })
+        steps.push(Step { line, action: @read_action(edit input, allows_givens) })
       }
 
       if input.skip_to_token() is not none { fail input.error("expected the end of the line") }
     } catch e {
-      fail Mistake { line_number, message: with_place(e, line) }
+      fail Mistake { line, message: with_place(e, entry.text) }
     }
   }
 
@@ -52,8 +92,12 @@ fn with_place(error: scan.ParseError, line: Str) -> Text {
   if before.is_empty() { error.message } else { "after \"{before}\": {error.message}" }
 }
 
-fn Names.read_action(edit self, edit input: Scanner) -> Action {
-  if eat(edit input, "given") { return @read_given(edit input) }
+fn Names.read_action(edit self, edit input: Scanner, allows_givens: Bool) -> Action {
+  if eat(edit input, "given") {
+    if not allows_givens { fail input.error("only the problem may give a point") }
+    return @read_given(edit input)
+  }
+
   if eat(edit input, "line") { return @read_line(edit input) }
   if eat(edit input, "circle") { return @read_circle(edit input) }
   if eat(edit input, "point") { return @read_point(edit input) }
@@ -133,10 +177,10 @@ fn Names.read_choice(self, edit input: Scanner) -> Choice {
   fail input.error("expected upper, lower, left, right, nearer, farther or not")
 }
 
-fn Names.read_claim(self, edit input: Scanner, line_number: Int) -> Claim {
+fn Names.read_claim(self, edit input: Scanner, line: SourceLine) -> Claim {
   start = input.offset()
   statement = @read_statement(edit input)
-  Claim { line_number, text: input.text_since(start).words().list().join(" "), statement }
+  Claim { line, text: input.text_since(start).words().list().join(" "), statement }
 }
 
 fn Names.read_statement(self, edit input: Scanner) -> Statement {

@@ -3,7 +3,7 @@ const start = "given A = (0, 0)\ngiven B' = (1, 0)\nline AB'\ncircle c2 center A
 fn action_of(line: Str) -> Action { read(start + line).steps[4].action }
 
 fn complaint(line: Str) -> Text {
-  _ = read(start + line) catch mistake { return "{mistake.line_number}: {mistake.message}" }
+  _ = read(start + line) catch mistake { return "{mistake.line.number}: {mistake.message}" }
   "no mistake"
 }
 
@@ -34,7 +34,7 @@ test "each choice is read" {
 
 test "a file from Notepad keeps its line numbers" {
   sheet = read("\u{feff}# Mine\r\n\r\ngiven A = (0, 0)\r\n")
-  expect sheet.steps.map(step => step.line_number) == [3]
+  expect sheet.steps.map(step => step.line.number) == [3]
 }
 
 // All that Unicode says has to end a line, and so all that an editor may show as doing so.
@@ -60,7 +60,7 @@ test "every claim is read, with its line number, however the lines end" (lines: 
     if line.has_claim { line_numbers.push(5 + index) }
   }
 
-  expect read(text).claims.map(about => about.line_number) == line_numbers
+  expect read(text).claims.map(about => about.line.number) == line_numbers
 }
 
 test "a mistake says where it is and what was expected" {
@@ -111,4 +111,56 @@ test "the other claims are read, with or without their small words" {
   expect statement_of("AB' is parallel to AB'") == :parallel(segment, segment)
   expect statement_of("AB' perpendicular AB'") == :perpendicular(segment, segment)
   expect complaint("claim 2 AB' parallel AB'").ends_with("expected `=`")
+}
+
+const problem = "claim M is on d\n" + start + "claim A = A  # no line break follows"
+const method = "claim A = B'\ncircle d center B' through A\npoint M where d meets AB', not A\n"
+
+fn problem_complaint(problem_text: Str, method_text: Str) -> Text {
+  _ = read_with_problem(problem_text, method_text) catch e {
+    return match e {
+      Mistake(mistake) => mistake.description()
+      NoClaim(missing) => missing.description()
+    }
+  }
+
+  "no mistake"
+}
+
+test "a problem's steps and claims come before the child's" {
+  sheet = read_with_problem(problem, method)
+  expect sheet.steps.map(step => step.line.name())
+    == ["problem line 2", "problem line 3", "problem line 4", "problem line 5", "line 2", "line 3"]
+  expect sheet.claims.map(about => "{about.line.name()}: {about.text}")
+    == ["problem line 1: M is on d", "problem line 6: A = A", "line 1: A = B'"]
+}
+
+test "a child can't give a point, or use one of the problem's names again" {
+  for (line, message) in [
+    ("given N = (1, 1)", `after "given": only the problem may give a point`),
+    ("point A where d meets c2, upper", `after "point A": there's already a point A`),
+    ("circle c2 center M through A", `after "circle c2": there's already a circle c2`),
+  ] {
+    expect problem_complaint(problem, method + line) == "line 4: {message}"
+  }
+}
+
+test "a problem has to claim something, about names that somebody makes" {
+  expect problem_complaint(start + "# claim A = A", method) == "the problem has no claim"
+  expect problem_complaint(problem, "") == `problem line 1: after "claim M": there's no point M yet`
+  expect problem_complaint(problem, "point M where c2 meets AB', left")
+    == `problem line 1: after "claim M is on d": no circle d has been drawn yet`
+}
+
+test "only the problem's claims may name what comes later" {
+  expect problem_complaint(problem + "\nline AM", method).starts_with("problem line 7: ")
+  expect problem_complaint(problem, "claim M = A\n" + method).starts_with("line 1: ")
+}
+
+test "a damaged method leaves the problem's steps and claims alone" (position: u8, new_byte: u8) {
+  var bytes = copy method.bytes
+  bytes[Int(position) % bytes.size] = new_byte
+  sheet = read_with_problem(problem, bytes.utf8_lossy()) catch _ { return }
+  whole = read_with_problem(problem, method)
+  expect sheet.steps[..4] == whole.steps[..4] and sheet.claims[..2] == whole.claims[..2]
 }

@@ -113,7 +113,7 @@ fn last_line(outcome: Outcome) -> Text {
     }
     :undecided => {
       reason = match outcome.stopped {
-        some(stop) => "line {stop.line_number} {needs(stop.limit)}"
+        some(stop) => "{stop.line.name()} {needs(stop.limit)}"
         none => "not every claim could be checked"
       }
 

@@ -47,7 +47,7 @@ test "an angle that's wrong in its hundredth place misses" {
 
 test "an angle with no arm is a mistake, and not a miss" {
   expect said_of("angle AAB = 0") fails worksheet.Mistake(mistake)
-    and mistake.line_number == 11
+    and mistake.line.number == 11
     and mistake.message == "A and A are the same point, so they don't fix a direction"
 }
 

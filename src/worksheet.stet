@@ -1,12 +1,32 @@
-// What the child wrote down. README.md describes the wording, and reader.stet reads it.
+// What the child wrote down, after any problem that was set. README.md describes the wording, and
+// reader.stet reads it.
 import ./ratio { Ratio }
 
 pub data Worksheet { steps: List<Step>, claims: List<Claim> }
 
-// A line that can't be understood or carried out.
-pub data Mistake { line_number: Int, message: Text }
+// Which file a line is in: the parent's problem, or the worksheet that's being checked.
+pub type Source = problem | worksheet
 
-pub data Step { line_number: Int, action: Action }
+pub data SourceLine { source: Source = :worksheet, number: Int }
+
+pub fn SourceLine.name(self) -> Text {
+  match @source {
+    :problem => "problem line {@number}"
+    :worksheet => "line {@number}"
+  }
+}
+
+// A line that can't be understood or carried out.
+pub data Mistake { line: SourceLine, message: Text }
+
+pub fn Mistake.description(self) -> Text { "{@line.name()}: {@message}" }
+
+// A file that has to claim something doesn't.
+pub data NoClaim { source: Source }
+
+pub fn NoClaim.description(self) -> Text { "the {@source.name} has no claim" }
+
+pub data Step { line: SourceLine, action: Action }
 
 pub type Action =
   | given(name: Text, x: Ratio, y: Ratio)
@@ -24,8 +44,8 @@ pub data Meeting { first: Text, second: Text, choice: Choice? }
 
 pub type Choice = upper | lower | left | right | nearer(Text) | farther(Text) | other_than(Text)
 
-// `text` is the claim in the child's own words.
-pub data Claim { line_number: Int, text: Text, statement: Statement }
+// `text` is the claim in its writer's own words.
+pub data Claim { line: SourceLine, text: Text, statement: Statement }
 
 pub type Statement =
   | equal_lengths(Length, Length)
