@@ -1,10 +1,10 @@
-// Checks a whole worksheet: draws its figure, and then judges each claim about it.
+// Checks one try of a worksheet: draws its figure, and then judges each claim about it.
 import ./arithmetic { Arithmetic, TooMuchWork }
-import ./figure { Figure, Stop }
+import ./figure { Figure, Impasse, Stop }
 import ./meaning { NoDirection }
 import ./tower
 import ./verdict { Verdict }
-import ./worksheet { Claim, Mistake, Worksheet }
+import ./worksheet { Claim, Mistake, Try, Worksheet }
 
 pub type Outcome {
   pub readonly drawn: Figure,
@@ -20,14 +20,17 @@ pub data Ruling { about: Claim, verdict: Verdict }
 
 pub type Conclusion = correct | incorrect | undecided | nothing_claimed
 
-pub fn check(sheet: Worksheet) -> Outcome {
+pub fn check(sheet: Worksheet, attempt: Try = Try {}) -> Outcome {
   // Every claim gets a ruling, in order.
   claim if succeeds { result.rulings.map(ruling => ruling.about) == sheet.claims }
 
   // The figure is the one that all of the steps draw, and it stopped just where that did.
   claim if succeeds {
-    any figure.draw(steps) returned made {
-      steps == sheet.steps and identical(made.0, result.drawn) and made.1 == result.stopped
+    any figure.draw(steps, drawn_for) returned made {
+      steps == sheet.steps
+        and drawn_for == attempt
+        and identical(made.0, result.drawn)
+        and made.1 == result.stopped
     }
   }
 
@@ -43,7 +46,7 @@ pub fn check(sheet: Worksheet) -> Outcome {
     every ruling in result.rulings { rule_on(result.drawn, ruling.about) returned ruling.verdict }
   }
 
-  (drawn, stopped) = figure.draw(sheet.steps)
+  (drawn, stopped) = figure.draw(sheet.steps, attempt)
   var rulings = List<Ruling>()
   for about in sheet.claims {
     rulings.push(Ruling {
@@ -73,9 +76,9 @@ fn rule_on(drawn: Figure, about: Claim) -> Verdict {
   comparison = meaning.comparison(drawn, about.statement) catch e {
     match e {
       TooMuchWork(_) => return :undecided
-      NoDirection(ends) => fail Mistake {
-        line: about.line,
-        message: "{ends.start} and {ends.end} are the same point, so they don't fix a direction",
+      NoDirection(ends) => {
+        message = "{ends.start} and {ends.end} are the same point, so they don't fix a direction"
+        fail Impasse { drawn, mistake: Mistake { line: about.line, message } }
       }
     }
   }

@@ -210,7 +210,12 @@ test "a damaged worksheet is checked or refused, and never crashes" (position: u
   if new_byte is some(byte) { bytes[index] = byte } else { bytes.truncate(index) }
   text = bytes.utf8_lossy()
   added_lines = if new_byte is some('\r' | 0x0b | 0x0c) { 1 } else { 0 }
-  _ = outcome_of(text) catch mistake {
+  _ = outcome_of(text) catch e {
+    mistake = match e {
+      Mistake(unread) => unread
+      Impasse(impasse) => impasse.mistake
+    }
+
     expect 1 <= mistake.line.number <= text.lines().size + added_lines
     return
   }

@@ -2,9 +2,10 @@
 import ./arithmetic { Number, TooMuchWork }
 import ./geometry { Circle, Crossings, Curve, Line, Point }
 import ./tower { Sign, TooDeeplyNested, Tower }
-import ./worksheet { Action, Choice, Meeting, Mistake, Segment, SourceLine, Step }
+import ./worksheet { Action, Choice, Meeting, Mistake, Segment, SourceLine, Step, Try }
 
 pub type Figure {
+  pub readonly attempt: Try,
   pub readonly tower: Tower = Tower.new(),
   pub readonly marks: List<Mark> = [],
   curves: Map<Text, Curve> = Map(),
@@ -18,6 +19,9 @@ pub type Limit = too_deep | too_much_work
 
 pub data Stop { line: SourceLine, limit: Limit }
 
+// A line that can't be carried out, with the figure as far as it had been drawn.
+pub data Impasse { drawn: Figure, mistake: Mistake }
+
 // Why a step can't be done with a ruler and compass, or can't be done in just one way.
 table Obstacle     | message: Str {
   no_line          | "these are the same point, so they don't fix a line"
@@ -30,7 +34,7 @@ table Obstacle     | message: Str {
 }
 
 // Returns the figure as far as it could be worked out, and where that stopped, if it did.
-pub fn draw(steps: [Step]) -> (Figure, Stop?) {
+pub fn draw(steps: [Step], attempt: Try) -> (Figure, Stop?) {
   // A step that can't be done is never passed over, or blamed on the checker's limits.
   claim fails == Figure.carry_out failed Obstacle(_)
 
@@ -47,12 +51,15 @@ pub fn draw(steps: [Step]) -> (Figure, Stop?) {
     every step in steps { Figure.carry_out(_, step.action) returned _ }
   }
 
-  var figure = Figure {}
+  var figure = Figure { attempt }
   for step in steps {
     line = step.line
     figure.carry_out(step.action) catch e {
       limit: Limit = match e {
-        Obstacle(obstacle) => fail Mistake { line, message: obstacle.message }
+        Obstacle(obstacle) => fail Impasse {
+          drawn: figure,
+          mistake: Mistake { line, message: obstacle.message },
+        }
         TooDeeplyNested(_) => :too_deep
         TooMuchWork(_) => :too_much_work
       }
@@ -98,8 +105,10 @@ fn Figure.carry_out(edit self, action: Action) {
   }
 
   match action {
-    :given(name, x, y) => {
-      @marks.push(Mark { name, position: Point { x: x.number(), y: y.number() }, is_given: true })
+    :given(name, places) => {
+      place = if places.size == 1 { places[0] } else { places[@attempt.figure] }
+      position = Point { x: place.x.number(), y: place.y.number() }
+      @marks.push(Mark { name, position, is_given: true })
     }
     :line(segment) => {
       line =

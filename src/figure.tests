@@ -13,7 +13,7 @@ const start = """
   line BC
   """
 
-fn figure_of(lines: Str) -> Figure { draw(reader.read("{start}\n{lines}").steps).0 }
+fn figure_of(lines: Str) -> Figure { draw(reader.read("{start}\n{lines}").steps, Try {}).0 }
 
 fn at(x: Int, y: Int) -> Point { Point { x: Number.from_int(x), y: Number.from_int(y) } }
 
@@ -46,8 +46,8 @@ test "a step that can't be done, or can be done in two ways, is refused" {
     ("point P where c meets BC, nearer D", Obstacle.unhelpful_choice),
     ("point P where c meets BC, not A", Obstacle.unhelpful_choice),
   ] {
-    expect figure_of(line) fails Mistake(mistake)
-      and mistake == Mistake { line: SourceLine { number: 10 }, message: obstacle.message }
+    expect figure_of(line) fails Impasse(impasse)
+      and impasse.mistake == Mistake { line: SourceLine { number: 10 }, message: obstacle.message }
   }
 }
 

@@ -5,6 +5,8 @@ import cli
 import io
 import system
 import ./check
+import ./figure { Impasse }
+import ./method
 import ./reader
 import ./report
 import ./worksheet { Mistake, NoClaim, Worksheet }
@@ -28,6 +30,13 @@ table exit_code(conclusion: check.Conclusion) -> u8 {
   :undecided       => 3
 }
 
+table survey_exit_code(grade: method.Grade) -> u8 {
+  :confirmed  => 0
+  :misses     => 1
+  :impossible => not_checked
+  :undecided  => 3
+}
+
 fn complain(code: u8, message: Str) -> u8 {
   io.report(code, "compass: {system.unquoted_line(message)}")
 }
@@ -41,45 +50,74 @@ fn read_worksheet(options: Options) -> Worksheet {
 // A stray byte does no harm in a comment, and is a mistake with a line number anywhere else.
 fn read_text(file: cli.File?) -> Text { io.reader_or_stdin(file?.path()).read_all().utf8_lossy() }
 
-fn main() -> u8 {
-  // Once a worksheet has been checked, the exit code is its conclusion's, unless the report is
-  // lost.
-  claim every check.check(_) returned outcome {
-    result
-      == if io.write_stdout returned _ {
-        match outcome.conclusion() {
+// What a check comes to.
+data Answer { text: Text, code: u8 }
+
+fn answer(sheet: Worksheet, notation: report.Notation) -> Answer {
+  // With one try in all, the exit code is its conclusion's.
+  claim if succeeds and sheet.has_one_try() {
+    any check.check(checked, _) returned outcome {
+      checked == sheet
+        and result.code == match outcome.conclusion() {
           :correct => 0
           :incorrect => 1
           :nothing_claimed => 2
           :undecided => 3
         }
-      } else {
-        4
-      }
+    }
+  }
+
+  // With several, it's the worst figure's.
+  claim if succeeds and not sheet.has_one_try() {
+    any method.survey(surveyed) returned survey {
+      surveyed == sheet
+        and result.code == match survey.grade() {
+          :confirmed => 0
+          :misses => 1
+          :impossible => 2
+          :undecided => 3
+        }
+    }
+  }
+
+  if sheet.has_one_try() {
+    outcome = check.check(sheet)
+    return Answer { text: report.text(outcome, notation), code: exit_code(outcome.conclusion()) }
+  }
+
+  survey = method.survey(sheet)
+  Answer { text: report.survey_text(survey, notation), code: survey_exit_code(survey.grade()) }
+}
+
+fn main() -> u8 {
+  // Once a worksheet has been checked, the exit code is its answer's, unless the report is lost.
+  claim every answer(_, _) returned given {
+    result == if io.write_stdout returned _ { given.code } else { 4 }
   }
 
   // One that can't be understood or carried out is neither passed nor marked wrong.
-  claim result == 2 or not (read_worksheet failed _ or check.check failed _)
+  claim result == 2 or not (read_worksheet failed _ or answer failed _)
 
   // Nor is one that wasn't checked for another reason. Only `--help` and the like give 0 then.
-  claim result == 2 or check.check returned _ or cli.report returned result
+  claim result == 2 or answer returned _ or cli.report returned result
 
   // What's checked is the worksheet that was read.
-  claim before check.check(sheet) { read_worksheet returned sheet }
+  claim before answer(sheet, _) { read_worksheet returned sheet }
 
   options = cli.read<Options>("compass") catch e { return cli.report(e) }
-  outcome = check.check(read_worksheet(options)) catch e {
+  notation: report.Notation = if options.formulas { :formulas } else { :decimals }
+  reply = answer(read_worksheet(options), notation) catch e {
     return complain(not_checked, match e {
       io.Error(reason) => "{reason}"
       Mistake(mistake) => mistake.description()
+      Impasse(impasse) => impasse.mistake.description()
       NoClaim(missing) => missing.description()
     })
   }
 
-  notation: report.Notation = if options.formulas { :formulas } else { :decimals }
-  io.write_stdout(report.text(outcome, notation)) catch e {
+  io.write_stdout(reply.text) catch e {
     return complain(output_lost, "the report is incomplete: {e}")
   }
 
-  exit_code(outcome.conclusion())
+  reply.code
 }

@@ -183,3 +183,189 @@ test "a problem that's missing, or claims nothing, is refused" with scenarios {
       == refusal("the problem has no claim")
   })
 }
+
+const bisector_problem = """
+  # Bisect angle BAC. Call a point on the bisector X.
+  given A = (0, 0)
+  given B = (4, 0)
+  given C = (0, 4) or (1, 3) or (-4, 3)
+  line AB
+  line AC
+  claim angle BAX = angle CAX
+
+  """
+
+test "a median passes as an angle bisector only in the lucky figure" with scenarios {
+  median = """
+    line BC
+    circle c center B through C
+    circle d center C through B
+    point P where c meets d, farther from A
+    point Q where c meets d, not P
+    line PQ
+    point X where PQ meets BC
+    """
+
+  stdout = """
+    Figure 1: confirmed exactly.
+    Figure 2: misses.
+    Figure 3: misses.
+
+    Points, to 6 digits:
+      A = (0, 0), given
+      B = (4, 0), given
+      C = (1, 3), given
+      P = (5.09808, 4.09808)
+      Q = (-0.0980762, -1.09808)
+      X = (2.5, 1.5)
+
+    Claims:
+      angle BAX = angle CAX: misses. The first angle is about 30.9638 degrees, which is too narrow by about 9.63754 degrees.
+
+    NOT CORRECT: the method misses in figure 2.
+
+    """
+
+  with_tool(() => {
+    expect run_with_problem(bisector_problem, median) == CommandResult { exit_code: 1, stdout }
+    expect run_command("--formulas --problem set.txt child.txt").stdout
+      .contains("  X = (5/2, 3/2)\n")
+  })
+}
+
+const midpoint_problem = """
+  given A = (0, 0)
+  given B = (4, 0) or (0, 4)
+  line AB
+  claim M is the midpoint of AB
+
+  """
+
+const midpoint_method = """
+  circle c center A through B
+  circle d center B through A
+  point P where c meets d, upper
+  point Q where c meets d, not P
+  line PQ
+  point M where PQ meets AB
+
+  """
+
+test "a figure that can't be done lists its points so far" with scenarios {
+  stdout = """
+    Figure 1: confirmed exactly.
+    Figure 2: can't be done (line 3: these two meet twice, and the choice fits both points equally well).
+
+    Points, to 6 digits:
+      A = (0, 0), given
+      B = (0, 4), given
+
+    NOT CHECKED: the method can't be done in figure 2.
+
+    """
+
+  with_tool(() => {
+    expect run_with_problem(midpoint_problem, midpoint_method)
+      == CommandResult { exit_code: 2, stdout }
+  })
+}
+
+test "a claim with no direction in one figure can't be done there" with scenarios {
+  input = "given A = (0, 0)\ngiven B = (0, 0) or (1, 0)\nclaim A is on AB"
+  stdout = """
+    Figure 1: can't be done (line 3: A and B are the same point, so they don't fix a direction).
+    Figure 2: confirmed exactly.
+
+    Points, to 6 digits:
+      A = (0, 0), given
+      B = (0, 0), given, exactly the same point as A
+
+    NOT CHECKED: the method can't be done in figure 1.
+
+    """
+
+  with_tool(() => {
+    expect run_command("", input: input) == CommandResult { exit_code: 2, stdout }
+  })
+}
+
+test "a child can't give the answer, or leave it out" with scenarios {
+  with_tool(() => {
+    expect run_with_problem(midpoint_problem, "# The middle is here.\ngiven M = (2, 0)\n")
+      == refusal(`line 2: after "given": only the problem may give a point`)
+    expect run_with_problem(midpoint_problem, midpoint_method.replace("point M", "point N"))
+      == refusal(`problem line 4: after "claim M": there's no point M yet`)
+  })
+}
+
+test "several figures need a claim, and are correct if it's true in them all" with scenarios {
+  figures = "given A = (0, 0)\ngiven B = (3, 4) or (5, 0)\n"
+  stdout = """
+    Figure 1: confirmed exactly.
+    Figure 2: confirmed exactly.
+
+    CORRECT: every claim is exactly true in every figure tried.
+
+    """
+
+  with_tool(() => {
+    expect run_command("", input: figures) == refusal("the worksheet has no claim")
+    expect run_command("", input: figures + "claim AB = 5") == CommandResult { stdout }
+  })
+}
+
+// Halves the angle PAB seven times, which is too deep if P is (1, 1), and not if it's (0, 1).
+fn halvings(claimed_share: Str) -> Text {
+  var text = "given A = (0, 0)\ngiven B = (1, 0)\ngiven P = (1, 1) or (0, 1)\nline AB\n"
+  for n in 1..=7 {
+    center = if n == 1 { "A" } else { "V{n - 1}" }
+    text.add("circle c{n} center {center} through P\npoint V{n} where c{n} meets AB, left\n")
+  }
+
+  text + "claim angle PV7B = {claimed_share} angle PAB\n"
+}
+
+test "a miss counts even if another figure is too deep" with scenarios {
+  stdout = """
+    Figure 1: undecided (line 18 needs square roots nested more than 6 deep).
+    Figure 2: misses.
+
+    Points, to 6 digits:
+      A = (0, 0), given
+      B = (1, 0), given
+      P = (0, 1), given
+      V1 = (-1, 0)
+      V2 = (-2.41421, 0)
+      V3 = (-5.02734, 0)
+      V4 = (-10.1532, 0)
+      V5 = (-20.3555, 0)
+      V6 = (-40.7355, 0)
+      V7 = (-81.4832, 0)
+
+    Claims:
+      angle PV7B = 1/100 angle PAB: misses. The first angle is about 0.703125 degrees, which is too narrow by about 0.196875 degrees.
+
+    NOT CORRECT: the method misses in figure 2.
+
+    """
+
+  with_tool(() => {
+    expect run_command("", input: halvings("1/100")) == CommandResult { exit_code: 1, stdout }
+  })
+}
+
+test "a method that's too deep in one figure, and right in the other, is undecided" with scenarios {
+  ending = """
+    Claims:
+      angle PV7B = 1/128 angle PAB: undecided.
+
+    UNDECIDED: figure 1 couldn't be checked. The method may still be right.
+
+    """
+
+  with_tool(() => {
+    run = run_command("", input: halvings("1/128"))
+    expect run.exit_code == 3 and run.stdout.ends_with(ending)
+    expect run.stdout.contains(" deep).\nFigure 2: confirmed exactly.\n\nPoints, to 6 digits:\n")
+  })
+}

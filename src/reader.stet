@@ -3,7 +3,7 @@
 import scan { Scanner }
 import ./ratio { Ratio }
 import ./worksheet {
-  Action, Choice, Claim, Corner, Length, Meeting, Mistake, NoClaim, Opening, Segment, Source,
+  Action, Choice, Claim, Corner, Length, Meeting, Mistake, NoClaim, Opening, Place, Segment, Source,
   SourceLine, Statement, Step, Worksheet,
 }
 
@@ -13,7 +13,12 @@ const point_suffix_bytes = ascii_set("0123456789'")
 const number_bytes = ascii_set("0123456789./")
 
 // What the lines so far have named. `lines` leads from both AB and BA to the name that was drawn.
-type Names { points: Set<Text> = Set(), circles: Set<Text> = Set(), lines: Map<Text, Text> = Map() }
+type Names {
+  points: Set<Text> = Set(),
+  circles: Set<Text> = Set(),
+  lines: Map<Text, Text> = Map(),
+  figure_count: Size = 1,
+}
 
 // A line that has more than a comment on it.
 data Entry { line: SourceLine, text: Text }
@@ -104,17 +109,31 @@ fn Names.read_action(edit self, edit input: Scanner, allows_givens: Bool) -> Act
   fail input.error("expected given, line, circle, point or claim")
 }
 
-// given A = (0, 1/2)
+// given A = (0, 1/2), or for two figures, given A = (0, 1/2) or (1, 3)
 fn Names.read_given(edit self, edit input: Scanner) -> Action {
   name = @read_new_point(edit input)
   input.expect_token("=")
+  var places: List<Place> = [read_place(edit input)]
+  while eat(edit input, "or") { places.push(read_place(edit input)) }
+  if places.size > 1 {
+    if @figure_count > 1 and places.size != @figure_count {
+      fail input.error("{name} has {places.size} places, but an earlier point has {@figure_count}")
+    }
+
+    @figure_count = places.size
+  }
+
+  _ = @points.add(name)
+  :given(name, places)
+}
+
+fn read_place(edit input: Scanner) -> Place {
   input.expect_token("(")
   x = read_coordinate(edit input)
   input.expect_token(",")
   y = read_coordinate(edit input)
   input.expect_token(")")
-  _ = @points.add(name)
-  :given(name, x, y)
+  Place { x, y }
 }
 
 // line AB

@@ -7,14 +7,27 @@ fn complaint(line: Str) -> Text {
   "no mistake"
 }
 
+fn place(x: Int, y: Int) -> Place { Place { x: Ratio.whole(x), y: Ratio.whole(y) } }
+
 test "each kind of step is read" {
   segment = Segment { start: "B'", end: "A" }
-  expect action_of("given C12=(-3,4)  # a corner") == :given("C12", Ratio.whole(-3), Ratio.whole(4))
+  expect action_of("given C12=(-3,4)  # a corner") == :given("C12", [place(-3, 4)])
   expect action_of("line B' A") == :line(segment)
   expect action_of("circle d center B' through A") == :circle("d", "B'", segment)
   expect action_of("circle d centre A radius B'A") == :circle("d", "A", segment)
   expect action_of("point C where B'A meets c2")
     == :point("C", Meeting { first: "AB'", second: "c2", choice: none })
+}
+
+test "a given point has one place, or one for each figure" {
+  two = "given C = (0, 4) or (-1, 3)\ngiven D = (5, 5)\n"
+  expect action_of(two) == :given("C", [place(0, 4), place(-1, 3)])
+  expect read(start).figure_count() == 1
+  expect read(two + "given E = (1,1)or(2,2)").figure_count() == 2
+  expect complaint(two + "given E = (1, 1) or (2, 2) or (3, 3)")
+    .ends_with("E has 3 places, but an earlier point has 2")
+  expect complaint("given E = (1, 1) or (2, 2) or (3, 3)\n" + two).starts_with("6: ")
+  expect complaint("given C = (0, 4) or").starts_with("5: ")
 }
 
 test "each choice is read" {

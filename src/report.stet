@@ -4,6 +4,7 @@ import ./check { Outcome, Ruling }
 import ./estimate
 import ./figure { Figure, Limit, Mark }
 import ./formula
+import ./method { Grade, Survey, Trial }
 import ./tower { Tower, max_nesting }
 import ./verdict { Amount, Miss }
 import ./worksheet { Statement }
@@ -11,10 +12,51 @@ import ./worksheet { Statement }
 // How coordinates are written. It has no bearing on any verdict.
 pub type Notation = decimals | formulas
 
+// The report on a worksheet with one try in all.
 pub fn text(outcome: Outcome, notation: Notation) -> Text {
+  "{sections(outcome, notation)}{last_line(outcome)}\n"
+}
+
+// The report on a worksheet with several tries.
+pub fn survey_text(survey: Survey, notation: Notation) -> Text {
+  var summary = ""
+  for index, trial in survey.figures { summary.add("Figure {index + 1}: {result_words(trial)}.\n") }
+
+  worst = survey.worst_figure()
+  details = match survey.figures[worst] {
+    :judged(outcome) if outcome.conclusion() == :correct => ""
+    :judged(outcome) => sections(outcome, notation)
+    :impossible(impasse) => figure_sections(impasse.drawn, notation)
+  }
+
+  "{summary}\n{details}{survey_last_line(survey.grade(), worst + 1)}\n"
+}
+
+fn result_words(trial: Trial) -> Text {
+  match trial {
+    :impossible(impasse) => "can't be done ({impasse.mistake.description()})"
+    :judged(outcome) => match outcome.conclusion() {
+      :incorrect => "misses"
+      :undecided => "undecided ({why_undecided(outcome)})"
+      :correct => "confirmed exactly"
+      :nothing_claimed => panic("a worksheet with no claim isn't surveyed")
+    }
+  }
+}
+
+fn survey_last_line(grade: Grade, figure_number: Int) -> Text {
+  match grade {
+    :misses => "NOT CORRECT: the method misses in figure {figure_number}."
+    :impossible => "NOT CHECKED: the method can't be done in figure {figure_number}."
+    :undecided =>
+      "UNDECIDED: figure {figure_number} couldn't be checked. The method may still be right."
+    :confirmed => "CORRECT: every claim is exactly true in every figure tried."
+  }
+}
+
+fn sections(outcome: Outcome, notation: Notation) -> Text {
   figure_sections(outcome.drawn, notation)
     + section("Claims", outcome.rulings.map(ruling => ruling_line(ruling, outcome)))
-    + "{last_line(outcome)}\n"
 }
 
 fn section(title: Str, lines: [Text]) -> Text {
@@ -111,15 +153,15 @@ fn last_line(outcome: Outcome) -> Text {
       misses = outcome.rulings.count(ruling => ruling.verdict is :missed(_))
       "NOT CORRECT: {misses} of {outcome.rulings.size.with_noun("claim", "claims")} missed."
     }
-    :undecided => {
-      reason = match outcome.stopped {
-        some(stop) => "{stop.line.name()} {needs(stop.limit)}"
-        none => "not every claim could be checked"
-      }
-
-      "UNDECIDED: {reason}. The construction may still be right."
-    }
+    :undecided => "UNDECIDED: {why_undecided(outcome)}. The construction may still be right."
     :nothing_claimed => "NOT CHECKED: the worksheet has no claim."
+  }
+}
+
+fn why_undecided(outcome: Outcome) -> Text {
+  match outcome.stopped {
+    some(stop) => "{stop.line.name()} {needs(stop.limit)}"
+    none => "not every claim could be checked"
   }
 }
 

@@ -46,9 +46,9 @@ test "an angle that's wrong in its hundredth place misses" {
 }
 
 test "an angle with no arm is a mistake, and not a miss" {
-  expect said_of("angle AAB = 0") fails worksheet.Mistake(mistake)
-    and mistake.line.number == 11
-    and mistake.message == "A and A are the same point, so they don't fix a direction"
+  expect said_of("angle AAB = 0") fails figure.Impasse(impasse)
+    and impasse.mistake.line.number == 11
+    and impasse.mistake.message == "A and A are the same point, so they don't fix a direction"
 }
 
 test "true claims about points and lines are confirmed" {
@@ -79,7 +79,7 @@ test "a false claim about points and lines says how far it misses" {
     expect said_of(words) == "misses. {how}."
   }
 
-  expect said_of(each("A is on MM", "AB is parallel to CC")) fails worksheet.Mistake { .. }
+  expect said_of(each("A is on MM", "AB is parallel to CC")) fails figure.Impasse { .. }
 }
 
 // Returns what the report says of one claim, when C is `rise` above the far end of AB.

@@ -4,6 +4,22 @@ import ./ratio { Ratio }
 
 pub data Worksheet { steps: List<Step>, claims: List<Claim> }
 
+// One drawing of a worksheet. Figures are counted from 0.
+pub data Try { figure: Size = 0 }
+
+pub fn Worksheet.figure_count(self) -> Size {
+  claim result >= 1
+
+  var count: Size = 1
+  for step in @steps {
+    if step.action is :given(_, places) { count = max(count, places.size) }
+  }
+
+  count
+}
+
+pub fn Worksheet.has_one_try(self) -> Bool { @figure_count() == 1 }
+
 // Which file a line is in: the parent's problem, or the worksheet that's being checked.
 pub type Source = problem | worksheet
 
@@ -29,10 +45,12 @@ pub fn NoClaim.description(self) -> Text { "the {@source.name} has no claim" }
 pub data Step { line: SourceLine, action: Action }
 
 pub type Action =
-  | given(name: Text, x: Ratio, y: Ratio)
+  | given(name: Text, places: List<Place>)  // It has one place, or one for each figure.
   | line(Segment)
   | circle(name: Text, center: Text, radius: Segment)
   | point(name: Text, Meeting)
+
+pub data Place { x: Ratio, y: Ratio }
 
 // The names of two points.
 pub data Segment { start: Text, end: Text }
