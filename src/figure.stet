@@ -1,18 +1,23 @@
 // Carries out a worksheet's steps, and keeps what they draw.
 import ./arithmetic { Number, TooMuchWork }
 import ./geometry { Circle, Crossings, Curve, Line, Point }
+import ./picks { Picker, Region }
 import ./tower { Sign, TooDeeplyNested, Tower }
-import ./worksheet { Action, Choice, Meeting, Mistake, Segment, SourceLine, Step, Try }
+import ./worksheet { Action, Anywhere, Choice, Meeting, Mistake, Segment, SourceLine, Step, Try }
 
 pub type Figure {
   pub readonly attempt: Try,
   pub readonly tower: Tower = Tower.new(),
   pub readonly marks: List<Mark> = [],
   curves: Map<Text, Curve> = Map(),
+  spokes: Map<Text, Point> = Map(),  // For each circle, a step that's as long as its radius.
+  picker: Picker,
 }
 
 // A point that has been given a name.
-pub data Mark { name: Text, position: Point, is_given: Bool }
+pub data Mark { name: Text, position: Point, origin: Origin }
+
+pub type Origin = given | free | constructed
 
 // Why the checker couldn't go on. Neither is the child's fault.
 pub type Limit = too_deep | too_much_work
@@ -51,7 +56,7 @@ pub fn draw(steps: [Step], attempt: Try) -> (Figure, Stop?) {
     every step in steps { Figure.carry_out(_, step.action) returned _ }
   }
 
-  var figure = Figure { attempt }
+  var figure = Figure { attempt, picker: Picker(attempt.number) }
   for step in steps {
     line = step.line
     figure.carry_out(step.action) catch e {
@@ -76,8 +81,13 @@ pub fn Figure.position(self, name: Str) -> read Point {
   mark.position
 }
 
-pub fn Figure.curve(self, name: Str) -> read Curve {
+fn Figure.curve(self, name: Str) -> read Curve {
   @curves.get(name) else panic("the reader checks each name")
+}
+
+pub fn Figure.circle(self, name: Str) -> read Circle {
+  :circle(circle) = @curve(name) else panic("only a circle has a lower-case name")
+  circle
 }
 
 pub fn Figure.length_squared(self, segment: Segment) -> Number {
@@ -108,22 +118,40 @@ fn Figure.carry_out(edit self, action: Action) {
     :given(name, places) => {
       place = if places.size == 1 { places[0] } else { places[@attempt.figure] }
       position = Point { x: place.x.number(), y: place.y.number() }
-      @marks.push(Mark { name, position, is_given: true })
+      @marks.push(Mark { name, position, origin: :given })
     }
-    :line(segment) => {
-      line =
-        Line.through(@position(segment.start), @position(segment.end)) else fail Obstacle.no_line
-      @curves[segment.name()] = :line(line)
-    }
+    :line(segment) => @curves[segment.name()] = :line(@line_through(segment))
     :circle(name, center, radius) => {
-      radius_squared = @length_squared(radius)
+      spoke = @position(radius.end).minus(@position(radius.start))
+      radius_squared = geometry.dot(@tower, spoke, spoke)
       if radius_squared.is_zero() { fail Obstacle.no_radius }
       @curves[name] = :circle(Circle { center: @position(center), radius_squared })
+      @spokes[name] = spoke
     }
     :point(name, meeting) => {
       position = @meet(meeting)
-      @marks.push(Mark { name, position, is_given: false })
+      @marks.push(Mark { name, position, origin: :constructed })
     }
+    :free_point(name, anywhere) => {
+      position = @picker.point(@tower, @region(anywhere), @marks.map(mark => mark.position))
+      @marks.push(Mark { name, position, origin: :free })
+    }
+  }
+}
+
+fn Figure.line_through(self, segment: Segment) -> Line {
+  Line.through(@position(segment.start), @position(segment.end)) else fail Obstacle.no_line
+}
+
+fn Figure.spoke(self, circle: Str) -> read Point {
+  @spokes.get(circle) else panic("the reader checks each name")
+}
+
+fn Figure.region(self, anywhere: Anywhere) -> Region {
+  match anywhere {
+    :between(segment) => :between(@line_through(segment))
+    :off(segment) => :off(@line_through(segment))
+    :on(name) => :on(@circle(name).center, @spoke(name))
   }
 }
 

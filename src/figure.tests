@@ -37,6 +37,8 @@ test "a single crossing needs no choice" {
 test "a step that can't be done, or can be done in two ways, is refused" {
   for (line, obstacle) in [
     ("line AA", Obstacle.no_line),
+    ("point P anywhere between A and A", Obstacle.no_line),
+    ("point P anywhere off BB", Obstacle.no_line),
     ("circle e center A radius BB", Obstacle.no_radius),
     ("point P where d meets AB", Obstacle.no_crossing),
     ("point P where c meets c", Obstacle.same_curve),

@@ -21,6 +21,8 @@ pub fn Point.minus(self, other: Point) -> Point {
   Point { x: @x.minus(other.x), y: @y.minus(other.y) }
 }
 
+pub fn Point.turned_left(self) -> Point { Point { x: @y.negated(), y: @x } }
+
 pub fn scaled(tower: Tower, v: Point, factor: Number) -> Point {
   Point { x: tower.multiply(v.x, factor), y: tower.multiply(v.y, factor) }
 }
@@ -43,7 +45,7 @@ pub fn Line.through(a: Point, b: Point) -> Line? {
   if a == b { none } else { Line { start: a, direction: b.minus(a) } }
 }
 
-fn Line.at(self, tower: Tower, steps: Number) -> Point {
+pub fn Line.at(self, tower: Tower, steps: Number) -> Point {
   @start.plus(scaled(tower, @direction, steps))
 }
 
@@ -102,7 +104,7 @@ fn cross_circles(edit tower: Tower, a: Circle, b: Circle) -> Crossings {
 
   chord = Line {
     start: a.center.plus(scaled(tower, between, share)),
-    direction: Point { x: between.y.negated(), y: between.x },
+    direction: between.turned_left(),
   }
 
   cross_line_and_circle(edit tower, chord, a)

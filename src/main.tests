@@ -369,3 +369,43 @@ test "a method that's too deep in one figure, and right in the other, is undecid
     expect run.stdout.contains(" deep).\nFigure 2: confirmed exactly.\n\nPoints, to 6 digits:\n")
   })
 }
+
+test "what holds for any points is confirmed with free ones" with scenarios {
+  input = """
+    given O = (0, 0)
+    given A = (3, 4)
+    circle c center O through A
+    line OA
+    point B where c meets OA, not A
+    point P anywhere on c
+    point Q anywhere between A and B
+    point R anywhere off AB
+    circle d center A through R
+    circle e center B through R
+    point S where d meets e, not R
+    claim angle APB = 90
+    claim angle AQB = 180
+    claim QR = QS
+    claim RS is perpendicular to AB
+    """
+
+  stdout = """
+    Figure 1: confirmed exactly.
+
+    CORRECT: every claim is exactly true in every figure tried.
+
+    """
+
+  with_tool(() => {
+    expect run_command("", input: input) == CommandResult { stdout }
+  })
+}
+
+test "a free point is marked, and is the same on every run" with scenarios {
+  free = "given A = (0, 0)\ngiven B = (1, 0)\npoint P anywhere between A and B\n"
+  with_tool(() => {
+    run = run_command("--formulas", input: free + "claim AP = PB")
+    expect run.exit_code == 1 and run.stdout.contains("\n  P = (547/1009, 0), free\n")
+    expect run_command("", input: free) == refusal("the worksheet has no claim")
+  })
+}

@@ -22,7 +22,7 @@ pub fn comparison(drawn: Figure, statement: Statement) -> Comparison {
       against_zero(squared_from_middle(drawn, drawn.position(point), segment))
     :on_line(point, segment) => height_above(drawn, drawn.position(point), segment)
     :on_circle(point, name) => {
-      :circle(circle) = drawn.curve(name) else panic("only a circle has a lower-case name")
+      circle = drawn.circle(name)
       from_center = geometry.distance_squared(drawn.tower, circle.center, drawn.position(point))
       :lengths(from_center, circle.radius_squared)
     }

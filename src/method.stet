@@ -20,8 +20,14 @@ pub data Survey { figures: List<Trial> } where figures.size > 0
 pub fn survey(sheet: Worksheet) -> Survey {
   if sheet.claims.is_empty() { fail NoClaim { source: :worksheet } }
   var figures = List<Trial>()
-  for index in 0..sheet.figure_count() { figures.push(run(sheet, Try { figure: index })) }
+  for index in 0..sheet.figure_count() { figures.push(worst_try(sheet, index)) }
   Survey { figures }
+}
+
+fn worst_try(sheet: Worksheet, figure: Size) -> Trial {
+  var trials = List<Trial>()
+  for number in 0..sheet.tries_per_figure() { trials.push(run(sheet, Try { figure, number })) }
+  trials[first_worst(trials)]
 }
 
 fn run(sheet: Worksheet, attempt: Try) -> Trial {

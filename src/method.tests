@@ -37,3 +37,79 @@ test "each figure gets its own grade, and the first of the worst stands for them
     expect surveyed.worst_figure() == worst and surveyed.grade() == grades[worst]
   }
 }
+
+// The circle c has center O, and AB is a diameter. OU points straight up.
+const round_start = """
+  given O = (0, 0)
+  given A = (-1, 0)
+  given B = (1, 0)
+  given U = (0, 1)
+  circle c center O through B
+  line AB
+
+  """
+
+fn grade_of(lines: Str) -> Grade { survey(reader.read(round_start + lines)).grade() }
+
+// Returns how each try goes, in order.
+fn grades_of(lines: Str) -> List<Grade> {
+  sheet = reader.read(round_start + lines)
+  var grades = List<Grade>()
+  for number in 0..worksheet.free_tries { grades.push(run(sheet, Try { number }).grade()) }
+  grades
+}
+
+test "a method that holds for only some free points passes in some tries, and so misses" {
+  two_between = "point P anywhere between A and B\npoint Q anywhere between A and B\n"
+  lines = each(
+    "point P anywhere between A and B\nclaim angle APO = 180",
+    "point P anywhere between A and B\nclaim angle BPO = 180",
+    two_between + "claim angle APQ = 180",
+    "point P anywhere on c\npoint Q anywhere on c\nclaim angle UPB = angle UQB",
+    "point P anywhere on c\nclaim angle UPA = 45",
+    """
+      point P anywhere off AB
+      circle d center A through P
+      circle e center B through P
+      point Q where d meets e, upper
+      claim P = Q
+      """,
+  )
+
+  expect Set.of(grades_of(lines)) == Set.of([Grade.confirmed, :misses])
+  expect grade_of(lines) == :misses
+}
+
+test "no try gives a free point a plain place" {
+  lines = each(
+    "point P anywhere between A and B\nclaim {each("P = O", "AP = 1/3 AB", "AP = 1/4 AB")}",
+    "point P anywhere off AB\nclaim {each("PA = PB", "P is on c", "angle PAB = 90")}",
+    "point P anywhere on c\npoint Q anywhere on c\nclaim {each("P = Q", "O is on PQ", "P = U")}",
+  )
+
+  expect grades_of(lines).all(grade => grade == :misses)
+}
+
+test "a figure is shown by its first try with its worst grade" {
+  // The circle d only reaches e if P is far from A, and the claim is only true if P is near B.
+  lines = """
+    point P anywhere between A and B
+    given H = (0.2, 0)
+    given K = (0.8, 0)
+    circle e center B through H
+    circle d center A through P
+    point Q where d meets e, upper
+    claim angle AKP = 180
+    """
+
+  expect grades_of(lines) == [:impossible, :impossible, :misses, :impossible, :confirmed]
+  :judged(shown) = survey(reader.read(round_start + lines)).figures[0] else panic("it misses")
+  expect shown.drawn.attempt == Try { number: 2 }
+}
+
+test "a free point on a circle needs no root, even if the radius would" {
+  sheet = reader.read(
+    samples.nested(6) + "circle e center U through X6\npoint P anywhere on e\nclaim UP = UX6"
+  )
+  expect survey(sheet).grade() == :confirmed
+}

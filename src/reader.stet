@@ -3,8 +3,8 @@
 import scan { Scanner }
 import ./ratio { Ratio }
 import ./worksheet {
-  Action, Choice, Claim, Corner, Length, Meeting, Mistake, NoClaim, Opening, Place, Segment, Source,
-  SourceLine, Statement, Step, Worksheet,
+  Action, Anywhere, Choice, Claim, Corner, Length, Meeting, Mistake, NoClaim, Opening, Place,
+  Segment, Source, SourceLine, Statement, Step, Worksheet,
 }
 
 const lower_case = ascii_set_where(c => c is 'a'..='z')
@@ -165,9 +165,15 @@ fn Names.read_circle(edit self, edit input: Scanner) -> Action {
   :circle(name, center, radius)
 }
 
-// point C where c meets AB, upper
+// point C where c meets AB, upper, or point C anywhere off AB
 fn Names.read_point(edit self, edit input: Scanner) -> Action {
   name = @read_new_point(edit input)
+  if eat(edit input, "anywhere") {
+    anywhere = @read_anywhere(edit input)
+    _ = @points.add(name)
+    return :free_point(name, anywhere)
+  }
+
   expect_word(edit input, "where")
   first = @read_curve(edit input)
   expect_word(edit input, "meets")
@@ -175,6 +181,18 @@ fn Names.read_point(edit self, edit input: Scanner) -> Action {
   choice: Choice? = if input.eat_token(",") { @read_choice(edit input) } else { none }
   _ = @points.add(name)
   :point(name, Meeting { first, second, choice })
+}
+
+fn Names.read_anywhere(self, edit input: Scanner) -> Anywhere {
+  if eat(edit input, "between") {
+    start = @read_known_point(edit input)
+    expect_word(edit input, "and")
+    return :between(Segment { start, end: @read_known_point(edit input) })
+  }
+
+  if eat(edit input, "off") { return :off(@read_segment(edit input)) }
+  if eat(edit input, "on") { return :on(@expect_known_circle(edit input)) }
+  fail input.error("expected `between`, `off` or `on`")
 }
 
 fn Names.read_choice(self, edit input: Scanner) -> Choice {
@@ -280,6 +298,10 @@ fn Names.read_curve(self, edit input: Scanner) -> Text {
   if @read_known_circle(edit input) is some(circle) { return circle }
   name = @read_segment(edit input).name()
   @lines.get(name) else fail input.error("no line {name} has been drawn yet")
+}
+
+fn Names.expect_known_circle(self, edit input: Scanner) -> Text {
+  @read_known_circle(edit input) else fail input.error("expected a circle, such as c or c2")
 }
 
 // Returns none if what comes next isn't a circle's name at all.

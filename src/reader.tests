@@ -30,6 +30,18 @@ test "a given point has one place, or one for each figure" {
   expect complaint("given C = (0, 4) or").starts_with("5: ")
 }
 
+test "a free point is read, and gives each figure five tries" {
+  segment = Segment { start: "B'", end: "A" }
+  expect action_of("point P anywhere between B' and A") == :free_point("P", :between(segment))
+  expect action_of("point P anywhere off B'A") == :free_point("P", :off(segment))
+  expect action_of("point P anywhere on c2") == :free_point("P", :on("c2"))
+  expect read(start).tries_per_figure() == 1
+  expect read(start + "point P anywhere on c2").tries_per_figure() == 5
+  expect complaint("point P anywhere").ends_with("expected `between`, `off` or `on`")
+  expect complaint("point P anywhere on AB'").ends_with("expected a circle, such as c or c2")
+  expect complaint("point P anywhere between A and P").ends_with("there's no point P yet")
+}
+
 test "each choice is read" {
   for (words, choice) in [
     ("upper", Choice.upper),

@@ -77,7 +77,12 @@ fn points(drawn: Figure, notation: Notation) -> List<Text> {
   var lines = List<Text>()
   for index, mark in drawn.marks {
     var line = located(drawn.tower, mark, notation)
-    if mark.is_given { line.add(", given") }
+    match mark.origin {
+      :given => line.add(", given")
+      :free => line.add(", free")
+      :constructed => {}
+    }
+
     if drawn.earlier_twin(index) is some(twin) {
       line.add(", exactly the same point as {drawn.marks[twin].name}")
     }

@@ -4,8 +4,13 @@ import ./ratio { Ratio }
 
 pub data Worksheet { steps: List<Step>, claims: List<Claim> }
 
-// One drawing of a worksheet. Figures are counted from 0.
-pub data Try { figure: Size = 0 }
+// How many tries each figure gets, if there are free choices.
+pub const free_tries = 5
+
+pub type TryNumber = Int where 0 <= it < free_tries
+
+// One drawing of a worksheet. Figures are counted from 0, and so are each figure's tries.
+pub data Try { figure: Size = 0, number: TryNumber = 0 }
 
 pub fn Worksheet.figure_count(self) -> Size {
   claim result >= 1
@@ -18,7 +23,11 @@ pub fn Worksheet.figure_count(self) -> Size {
   count
 }
 
-pub fn Worksheet.has_one_try(self) -> Bool { @figure_count() == 1 }
+pub fn Worksheet.tries_per_figure(self) -> Size {
+  if @steps.any(step => step.action.is_free()) { free_tries } else { 1 }
+}
+
+pub fn Worksheet.has_one_try(self) -> Bool { @figure_count() == 1 and @tries_per_figure() == 1 }
 
 // Which file a line is in: the parent's problem, or the worksheet that's being checked.
 pub type Source = problem | worksheet
@@ -49,6 +58,16 @@ pub type Action =
   | line(Segment)
   | circle(name: Text, center: Text, radius: Segment)
   | point(name: Text, Meeting)
+  | free_point(name: Text, Anywhere)
+
+fn Action.is_free(self) -> Bool {
+  match self {
+    :free_point(_, _) => true
+    :given(_, _) | :line(_) | :circle(_, _, _) | :point(_, _) => false
+  }
+}
+
+pub type Anywhere = between(Segment) | off(Segment) | on(circle: Text)
 
 pub data Place { x: Ratio, y: Ratio }
 
