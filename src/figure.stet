@@ -1,14 +1,17 @@
 // Carries out a worksheet's steps, and keeps what they draw.
 import ./arithmetic { Number, TooMuchWork }
 import ./geometry { Circle, Crossings, Curve, Line, Point }
-import ./picks { Picker, Region }
+import ./picks { Picker, Region, Surroundings }
 import ./tower { Sign, TooDeeplyNested, Tower }
-import ./worksheet { Action, Anywhere, Choice, Meeting, Mistake, Segment, SourceLine, Step, Try }
+import ./worksheet {
+  Action, Anywhere, Choice, Meeting, Mistake, Radius, Segment, SourceLine, Step, Try,
+}
 
 pub type Figure {
   pub readonly attempt: Try,
   pub readonly tower: Tower = Tower.new(),
   pub readonly marks: List<Mark> = [],
+  pub readonly free_circles: List<Text> = [],  // These have a radius that the checker picked.
   curves: Map<Text, Curve> = Map(),
   spokes: Map<Text, Point> = Map(),  // For each circle, a step that's as long as its radius.
   picker: Picker,
@@ -31,6 +34,7 @@ pub data Impasse { drawn: Figure, mistake: Mistake }
 table Obstacle     | message: Str {
   no_line          | "these are the same point, so they don't fix a line"
   no_radius        | "the radius is zero, since its ends are the same point"
+  no_length        | "these are the same point, so they don't fix a length"
   no_crossing      | "these two never meet"
   same_curve       | "these two lie on top of each other, so they meet everywhere"
   no_other_point   | "these two meet only at the point that's ruled out"
@@ -122,11 +126,11 @@ fn Figure.carry_out(edit self, action: Action) {
     }
     :line(segment) => @curves[segment.name()] = :line(@line_through(segment))
     :circle(name, center, radius) => {
-      spoke = @position(radius.end).minus(@position(radius.start))
+      spoke = @spoke_for(center, radius)
       radius_squared = geometry.dot(@tower, spoke, spoke)
-      if radius_squared.is_zero() { fail Obstacle.no_radius }
       @curves[name] = :circle(Circle { center: @position(center), radius_squared })
       @spokes[name] = spoke
+      if radius.is_free() { @free_circles.push(name) }
     }
     :point(name, meeting) => {
       position = @meet(meeting)
@@ -145,6 +149,32 @@ fn Figure.line_through(self, segment: Segment) -> Line {
 
 fn Figure.spoke(self, circle: Str) -> read Point {
   @spokes.get(circle) else panic("the reader checks each name")
+}
+
+fn Figure.spoke_for(edit self, center: Str, radius: Radius) -> Point {
+  match radius {
+    :length(segment) => @step_along(segment) else fail Obstacle.no_radius
+    :same_as(circle) => @spoke(circle)
+    :free => @picker.any_spoke(@tower, @surroundings(center))
+    :over(factor, segment) => {
+      step = @step_along(segment) else fail Obstacle.no_length
+      @picker.spoke_over(@tower, factor, step, @surroundings(center))
+    }
+  }
+}
+
+// Returns none if the segment's ends are the same point.
+fn Figure.step_along(self, segment: Segment) -> Point? {
+  Line.through(@position(segment.start), @position(segment.end))?.direction
+}
+
+fn Figure.surroundings(self, center: Str) -> Surroundings {
+  Surroundings {
+    distances_squared: @marks.map(
+      mark => geometry.distance_squared(@tower, @position(center), mark.position)
+    ),
+    radii_squared: @spokes.map((name, _) => @circle(name).radius_squared),
+  }
 }
 
 fn Figure.region(self, anywhere: Anywhere) -> Region {

@@ -40,6 +40,7 @@ test "a step that can't be done, or can be done in two ways, is refused" {
     ("point P anywhere between A and A", Obstacle.no_line),
     ("point P anywhere off BB", Obstacle.no_line),
     ("circle e center A radius BB", Obstacle.no_radius),
+    ("circle e center A any radius over 1/2 BB", Obstacle.no_length),
     ("point P where d meets AB", Obstacle.no_crossing),
     ("point P where c meets c", Obstacle.same_curve),
     ("point P where c meets d, not E", Obstacle.no_other_point),

@@ -139,7 +139,8 @@ const apex_problem = """
   """
 
 test "a problem's claims are judged first, and then the child's" with scenarios {
-  method = "circle d center B through A\npoint C where c meets d, upper\nclaim angle BAC = 45\n"
+  method =
+    "circle d center B same radius as c\npoint C where c meets d, upper\nclaim angle BAC = 45\n"
   stdout = """
     Points, to 6 digits:
       A = (0, 0), given
@@ -407,5 +408,49 @@ test "a free point is marked, and is the same on every run" with scenarios {
     run = run_command("--formulas", input: free + "claim AP = PB")
     expect run.exit_code == 1 and run.stdout.contains("\n  P = (547/1009, 0), free\n")
     expect run_command("", input: free) == refusal("the worksheet has no claim")
+  })
+}
+
+test "the school method bisects every angle, whatever its radii" with scenarios {
+  input = """
+    circle c center A any radius
+    point P where c meets AB, nearer to B
+    point Q where c meets AC, nearer to C
+    circle d center P any radius over 1/2 PQ
+    circle e center Q same radius as d
+    point X where d meets e, farther from A
+    claim XP = XQ
+    """
+
+  stdout = """
+    Figure 1: confirmed exactly.
+    Figure 2: confirmed exactly.
+    Figure 3: confirmed exactly.
+
+    CORRECT: every claim is exactly true in every figure tried.
+
+    """
+
+  with_tool(() => {
+    write_file("set.txt", bisector_problem)
+    expect run_command("--problem set.txt", input: input) == CommandResult { stdout }
+  })
+}
+
+test "free radii are listed after the points, in decimals" with scenarios {
+  input = """
+    given A = (0, 0)
+    circle c center A any radius
+    circle d center A same radius as c
+    given B = (1, 1)
+    circle e center B any radius over AB
+    claim A is on e
+    """
+
+  with_tool(() => {
+    run = run_command(each("", "--formulas"), input: input)
+    expect run.stdout.contains(
+      "  B = (1, 1), given\n  c has radius 0.83449, free\n  e has radius 42.5088, free\n\nClaims:\n"
+    )
   })
 }

@@ -113,3 +113,63 @@ test "a free point on a circle needs no root, even if the radius would" {
   )
   expect survey(sheet).grade() == :confirmed
 }
+
+// Returns the grades of the tries at finding the middle of AB with these two circles.
+fn midpoint_grades(length: Str, first_radius: Str, second_radius: Str) -> Set<Grade> {
+  sheet = reader.read("""
+    given A = (0, 0)
+    given B = ({length}, 0)
+    line AB
+    circle c center A {first_radius}
+    circle d center B {second_radius}
+    point P where c meets d, upper
+    point Q where c meets d, not P
+    line PQ
+    point M where PQ meets AB
+    claim M is the midpoint of AB
+    """)
+
+  Set.of(List.filled_by(worksheet.free_tries, number => run(sheet, Try { number }).grade()))
+}
+
+test "bisecting takes two equal radii over half of the segment, at any scale" {
+  length = each("4", "0.000001", "3000000")
+  (same, enough) = ("same radius as c", "any radius over 1/2 AB")
+  expect midpoint_grades(length, enough, same) == Set.of([Grade.confirmed])
+  for too_short in ["any radius", "any radius over 0.49 AB", "any radius over 0 AB"] {
+    expect midpoint_grades(length, too_short, same) == Set.of([Grade.confirmed, :impossible])
+  }
+
+  for unequal in [enough, "any radius"] {
+    expect midpoint_grades(length, unequal, unequal) == Set.of([Grade.misses, :impossible])
+  }
+}
+
+test "a free radius reaches past the farthest point, and falls short of the nearest" {
+  lines = """
+    given F = ({each("1000", "0.001")}, 0)
+    circle d center O any radius
+    point P where d meets AB, right
+    claim angle OPF = 180
+    """
+
+  expect Set.of(grades_of(lines)) == Set.of([Grade.confirmed, :misses])
+}
+
+test "a free radius needs no other point, and takes no roots from the others" {
+  lone = "given A = (0, 0)\ncircle c center A any radius\npoint P anywhere on c\nclaim P is on c"
+  expect survey(reader.read(lone)).grade() == :confirmed
+
+  deep = samples.nested(6)
+    + "circle e center A any radius\npoint P where e meets AB, left\nclaim P is on e"
+  expect survey(reader.read(deep)).grade() == :confirmed
+}
+
+test "a child's steps don't move the problem's free choices" {
+  problem = round_start + "point P anywhere off AB\ncircle d center P any radius\nclaim P = P\n"
+  method = "\n\npoint Q anywhere on d\nline BA\ncircle e center Q any radius\n"
+  attempt = Try { number: each(0..worksheet.free_tries) }
+  alone = check.check(reader.read_with_problem(problem, ""), attempt).drawn
+  answered = check.check(reader.read_with_problem(problem, method), attempt).drawn
+  expect answered.marks[..5] == alone.marks and answered.circle("d") == alone.circle("d")
+}

@@ -4,6 +4,8 @@
 // problem's points. It's made with fractions alone, so it needs no new square root.
 import big { Integer }
 import random
+import ./arithmetic { Number }
+import ./estimate
 import ./geometry { Line, Point }
 import ./ratio { Ratio }
 import ./tower { Tower }
@@ -27,6 +29,28 @@ table Band | share: Span    | along: Span       | aside: Span       | half_tange
   fifth    | span(900, 990) | span(-2000, 3000) | span(3000, 8000)  | span(1640, 2410)
 }
 
+// Which earlier point's distance from the center a radius is a multiple of.
+type Landmark = nearest | farthest
+
+// Three bands of five are middling, here and in `excess`. So two free circles are both middling in
+// some try, where they can meet, and a method that needs them to be equal gets as far as missing.
+table reach(band: Band) -> (Landmark, Span) {
+  :first  => (:nearest, span(10, 50))
+  :second => (:nearest, span(550, 950))
+  :third  => (:farthest, span(550, 950))
+  :fourth => (:farthest, span(1050, 1450))
+  :fifth  => (:farthest, span(5000, 20_000))
+}
+
+// How far a radius is over its least length, as a multiple of that length plus half of AB.
+table excess(band: Band) -> Span {
+  :first  => span(2, 10)
+  :second => span(100, 450)
+  :third  => span(520, 660)
+  :fourth => span(1500, 3000)
+  :fifth  => span(5000, 20_000)
+}
+
 // The order in which each choice in turn takes the bands. If two choices kept in step, a method
 // could rely on it, so picks.tests says how these have to differ.
 const band_orders = [
@@ -44,6 +68,14 @@ const band_orders = [
 
 // Where a free point may be. `spoke` leads from a circle's center to some point on it.
 pub type Region = between(Line) | off(Line) | on(center: Point, spoke: Point)
+
+// How far each earlier point is from a new circle's center, and each earlier circle's radius.
+pub data Surroundings { distances_squared: List<Number>, radii_squared: List<Number> }
+
+// Says whether a circle of this size would pass through an earlier point, or repeat a radius.
+fn Surroundings.has(self, radius_squared: Number) -> Bool {
+  @distances_squared.has(radius_squared) or @radii_squared.has(radius_squared)
+}
 
 type Denominator = Int where it >= 1000
 
@@ -68,6 +100,56 @@ pub fn Picker.point(edit self, tower: Tower, region: Region, earlier: [Point]) -
 
     if not earlier.has(candidate) { return candidate }
   }
+}
+
+// Returns a step that's as long as a circle's free radius.
+pub fn Picker.any_spoke(edit self, tower: Tower, around: Surroundings) -> Point {
+  (landmark, multiples) = reach(@next_band())
+  unit = Point { x: rough_distance(tower, around, landmark).number(), y: Number.from_int(0) }
+  loop {
+    candidate = geometry.scaled(tower, unit, @fraction(multiples).number())
+    if not around.has(geometry.dot(tower, candidate, candidate)) { return candidate }
+  }
+}
+
+// The same, for a radius that has to be longer than `least` times the step.
+pub fn Picker.spoke_over(
+  edit self,
+  tower: Tower,
+  least: Ratio,
+  step: Point,
+  around: Surroundings,
+) -> Point {
+  band = @next_band()
+  loop {
+    candidate = geometry.scaled(tower, step, @fraction_over(least, band).number())
+    if not around.has(geometry.dot(tower, candidate, candidate)) { return candidate }
+  }
+}
+
+// Returns a fraction within 1% of the landmark's distance, or 1 if no point is away from the
+// center. The exact distance could bring in roots that the method itself never uses.
+fn rough_distance(tower: Tower, around: Surroundings, landmark: Landmark) -> Ratio {
+  sizes = around.distances_squared
+    .filter(squared => not squared.is_zero())
+    .map(squared => rough_root(tower, squared))
+  found = match landmark {
+    :nearest => sizes.min()
+    :farthest => sizes.max()
+  }
+
+  (exponent, leading_bits) = found else return Ratio.whole(1)
+  Ratio {
+    numerator: Integer.from_int(leading_bits).shl(max(exponent, 0)),
+    denominator: Integer.from_int(1).shl(max(-exponent, 0)),
+  }
+}
+
+// Returns e and an eight-bit m, where the root is about m * 2^e. Such pairs sort as the roots do.
+fn rough_root(tower: Tower, squared: Number) -> (Int, Int) {
+  root = estimate.sharpen(bits => tower.root_bounds(squared, bits))
+  dropped = root.bounds.low.magnitude.bit_length() - 8
+  (dropped - root.bits, root.bounds.low.shr(dropped).to_int() else panic("it has eight bits"))
 }
 
 // Turns a step by the angle whose half has this tangent, which keeps its length exactly.
@@ -98,6 +180,17 @@ fn Picker.fraction(edit self, within_span: Span) -> Ratio {
   drawn = generator.between(lowest, highest - 1)
   numerator = if drawn % prime == 0 { drawn + 1 } else { drawn }
   Ratio { numerator: Integer.from_int(numerator), denominator: Integer.from_int(prime) }
+}
+
+// Returns least + excess * (least + 1/2). The half keeps the bands apart even if `least` is 0.
+fn Picker.fraction_over(edit self, least: Ratio, band: Band) -> Ratio {
+  extra = @fraction(excess(band))
+  doubled = least.numerator.mul_int(2)
+  Ratio {
+    numerator: doubled.mul(extra.denominator)
+      .add(extra.numerator.mul(doubled.add(least.denominator))),
+    denominator: least.denominator.mul(extra.denominator).mul_int(2),
+  }
 }
 
 fn next_prime(after: Denominator) -> Denominator {

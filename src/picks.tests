@@ -1,4 +1,3 @@
-import ./arithmetic { Number }
 import ./geometry { cross, distance_squared, dot }
 
 fn at(x: Int, y: Int) -> Point { Point { x: Number.from_int(x), y: Number.from_int(y) } }
@@ -96,5 +95,44 @@ test "a free point steps around earlier points that are just where it would go" 
     picked = picker.point(Tower.new(), region, earlier)
     expect not earlier.has(picked)
     earlier.push(picked)
+  }
+}
+
+const nothing_around = Surroundings { distances_squared: [], radii_squared: [] }
+
+test "a free radius is over its least length" (
+  from: Spot,
+  to: Spot,
+  sixteenths: u8,
+  try_number: TryNumber,
+  choices_made: u8,
+) {
+  var tower = Tower.new(), picker = Picker { try_number, choices_made }
+  base = Line.through(from.point(edit tower), to.point(edit tower)) else return
+  least = Ratio { numerator: Integer.from_int(sixteenths), denominator: Integer.from_int(16) }
+  spoke = picker.spoke_over(tower, least, base.direction, nothing_around)
+  shortest = geometry.scaled(tower, base.direction, least.number())
+  expect tower.sign(dot(tower, spoke, spoke).minus(dot(tower, shortest, shortest))) == :positive
+}
+
+test "a free radius steps around earlier points and radii that are just its size" {
+  (has_least, are_points) = (each(false, true), each(false, true))
+  tower = Tower.new()
+  var around = Surroundings { distances_squared: [Number.from_int(100)], radii_squared: [] }
+  for _ in 0..3 {
+    var picker = Picker(0)  // This try's radius falls short of the farthest point, so that stays.
+    spoke = if has_least {
+      picker.spoke_over(tower, Ratio.whole(1), at(3, 4), around)
+    } else {
+      picker.any_spoke(tower, around)
+    }
+
+    squared = dot(tower, spoke, spoke)
+    expect not (around.distances_squared + around.radii_squared).has(squared)
+    if are_points {
+      around.distances_squared.push(squared)
+    } else {
+      around.radii_squared.push(squared)
+    }
   }
 }

@@ -4,7 +4,7 @@ import scan { Scanner }
 import ./ratio { Ratio }
 import ./worksheet {
   Action, Anywhere, Choice, Claim, Corner, Length, Meeting, Mistake, NoClaim, Opening, Place,
-  Segment, Source, SourceLine, Statement, Step, Worksheet,
+  Radius, Segment, Source, SourceLine, Statement, Step, Worksheet,
 }
 
 const lower_case = ascii_set_where(c => c is 'a'..='z')
@@ -144,7 +144,7 @@ fn Names.read_line(edit self, edit input: Scanner) -> Action {
   :line(segment)
 }
 
-// circle c center A through B, or circle c center A radius BC
+// circle c center A through B
 fn Names.read_circle(edit self, edit input: Scanner) -> Action {
   name = read_circle_name(edit input) else fail input.error("expected a name, such as c or c2")
   if @circles.has(name) { fail input.error("there's already a circle {name}") }
@@ -153,16 +153,29 @@ fn Names.read_circle(edit self, edit input: Scanner) -> Action {
   }
 
   center = @read_known_point(edit input)
-  radius = if eat(edit input, "through") {
-    Segment { start: center, end: @read_known_point(edit input) }
-  } else if eat(edit input, "radius") {
-    @read_segment(edit input)
-  } else {
-    fail input.error("expected `through` or `radius`")
-  }
-
+  radius = @read_radius(edit input, center)
   _ = @circles.add(name)
   :circle(name, center, radius)
+}
+
+// through B, radius BC, same radius as c, any radius, or any radius over 1/2 BC
+fn Names.read_radius(self, edit input: Scanner, center: Str) -> Radius {
+  if eat(edit input, "through") {
+    return :length(Segment { start: center, end: @read_known_point(edit input) })
+  }
+
+  if eat(edit input, "radius") { return :length(@read_segment(edit input)) }
+  if eat(edit input, "same") {
+    expect_word(edit input, "radius")
+    expect_word(edit input, "as")
+    return :same_as(@expect_known_circle(edit input))
+  }
+
+  if not eat(edit input, "any") { fail input.error("expected `through` or `radius`") }
+  expect_word(edit input, "radius")
+  if not eat(edit input, "over") { return :free }
+  factor = read_factor(edit input)
+  :over(factor, @read_segment(edit input))
 }
 
 // point C where c meets AB, upper, or point C anywhere off AB

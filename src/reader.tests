@@ -13,8 +13,8 @@ test "each kind of step is read" {
   segment = Segment { start: "B'", end: "A" }
   expect action_of("given C12=(-3,4)  # a corner") == :given("C12", [place(-3, 4)])
   expect action_of("line B' A") == :line(segment)
-  expect action_of("circle d center B' through A") == :circle("d", "B'", segment)
-  expect action_of("circle d centre A radius B'A") == :circle("d", "A", segment)
+  expect action_of("circle d center B' through A") == :circle("d", "B'", :length(segment))
+  expect action_of("circle d centre A radius B'A") == :circle("d", "A", :length(segment))
   expect action_of("point C where B'A meets c2")
     == :point("C", Meeting { first: "AB'", second: "c2", choice: none })
 }
@@ -40,6 +40,22 @@ test "a free point is read, and gives each figure five tries" {
   expect complaint("point P anywhere").ends_with("expected `between`, `off` or `on`")
   expect complaint("point P anywhere on AB'").ends_with("expected a circle, such as c or c2")
   expect complaint("point P anywhere between A and P").ends_with("there's no point P yet")
+}
+
+test "a radius may be free, or another circle's" {
+  segment = Segment { start: "B'", end: "A" }
+  for (words, radius, tries) in [
+    ("any radius", Radius.free, 5),
+    ("any radius over B'A", Radius.over(Ratio.whole(1), segment), 5),
+    ("any radius over 2 B'A", Radius.over(Ratio.whole(2), segment), 5),
+    ("same radius as c2", Radius.same_as("c2"), 1),
+  ] {
+    expect action_of("circle d center A {words}") == :circle("d", "A", radius)
+    expect read("{start}circle d center A {words}").tries_per_figure() == tries
+  }
+
+  expect complaint("circle d center A any radius over 2").ends_with("such as A, B2 or C'")
+  expect complaint("circle d center A same radius as d").ends_with("no circle d has been drawn yet")
 }
 
 test "each choice is read" {

@@ -65,7 +65,7 @@ fn section(title: Str, lines: [Text]) -> Text {
 }
 
 fn figure_sections(drawn: Figure, notation: Notation) -> Text {
-  lines = points(drawn, notation)
+  lines = points(drawn, notation) + drawn.free_circles.map(name => free_radius(drawn, name))
   match notation {
     :decimals => section("Points, to {estimate.shown_digits} digits", lines)
     :formulas =>
@@ -91,6 +91,15 @@ fn points(drawn: Figure, notation: Notation) -> List<Text> {
   }
 
   lines
+}
+
+fn free_radius(drawn: Figure, name: Str) -> Text {
+  squared = drawn.circle(name).radius_squared
+  radius = estimate.sharpen(bits => drawn.tower.root_bounds(squared, bits)) catch TooMuchWork(_) {
+    return "{name} has a radius that's too much work to write in decimals, free"
+  }
+
+  "{name} has radius {radius.size_text()}, free"
 }
 
 fn located(tower: Tower, mark: Mark, notation: Notation) -> Text {

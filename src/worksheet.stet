@@ -56,16 +56,25 @@ pub data Step { line: SourceLine, action: Action }
 pub type Action =
   | given(name: Text, places: List<Place>)  // It has one place, or one for each figure.
   | line(Segment)
-  | circle(name: Text, center: Text, radius: Segment)
+  | circle(name: Text, center: Text, Radius)
   | point(name: Text, Meeting)
   | free_point(name: Text, Anywhere)
 
 fn Action.is_free(self) -> Bool {
   match self {
     :free_point(_, _) => true
-    :given(_, _) | :line(_) | :circle(_, _, _) | :point(_, _) => false
+    :circle(_, _, radius) => radius.is_free()
+    :given(_, _) | :line(_) | :point(_, _) => false
   }
 }
+
+pub type Radius =
+  | length(Segment)
+  | same_as(circle: Text)
+  | free
+  | over(factor: Ratio, Segment)  // It's free, but has to be longer than this multiple.
+
+pub fn Radius.is_free(self) -> Bool { self is :free | :over(_, _) }
 
 pub type Anywhere = between(Segment) | off(Segment) | on(circle: Text)
 
