@@ -2,6 +2,7 @@
 import ./arithmetic { Number, TooMuchWork }
 import ./geometry { Circle, Crossings, Curve, Line, Point }
 import ./picks { Picker, Region, Surroundings }
+import ./ratio { Ratio }
 import ./tower { Sign, TooDeeplyNested, Tower }
 import ./worksheet {
   Action, Anywhere, Choice, Meeting, Mistake, Radius, Segment, SourceLine, Step, Try,
@@ -54,6 +55,8 @@ pub fn draw(steps: [Step], attempt: Try) -> (Figure, Stop?) {
       some(stop) => (stop.limit == :too_deep) == Tower.square_root failed TooDeeplyNested
     }
   }
+
+  claim if succeeds { result.0.attempt == attempt }
 
   // In a finished figure, each step was carried out as it's written.
   claim if succeeds and result.1 is none {
@@ -111,6 +114,26 @@ pub fn Figure.earlier_twin(self, index: Size) -> Size? {
 }
 
 fn Figure.carry_out(edit self, action: Action) {
+  // No step moves or removes an earlier point, such as one of the problem's.
+  claim @marks.size >= old @marks.size and @marks[..old @marks.size] == old @marks
+
+  // A given point is put at its place for this figure, or else at its only one.
+  claim @attempt == old @attempt
+  claim if succeeds and action is :given(name, places) {
+    place = places[if places.size == 1 { 0 } else { @attempt.figure }]
+    @marks.last() is some(mark)
+      and mark.name == name
+      and Ratio.number(place.x) returned mark.position.x
+      and Ratio.number(place.y) returned mark.position.y
+  }
+
+  // A free point never lands on an earlier one.
+  claim if succeeds and action is :free_point(name, _) {
+    @marks.last() is some(mark)
+      and mark.name == name
+      and every earlier in old @marks { earlier.position != mark.position }
+  }
+
   // A new point gets its name, and is put where its two curves were found to meet.
   claim if succeeds and action is :point(name, meeting) {
     @marks.last() is some(mark)

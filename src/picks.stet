@@ -85,6 +85,29 @@ pub fn Picker.new(try_number: TryNumber) -> Picker { Picker { try_number } }
 
 // Returns a point of the region that isn't one of the earlier points.
 pub fn Picker.point(edit self, tower: Tower, region: Region, earlier: [Point]) -> Point {
+  claim if succeeds { not earlier.has(result) }
+
+  // A point between A and B is more than none of the way from A to B, and less than all of it.
+  claim if succeeds and region is :between(line) {
+    any Ratio.number(share) returned steps {
+      0 < share.numerator.value() < share.denominator.value()
+        and Line.at(line, tower, steps) returned result
+    }
+  }
+
+  // A point off AB is moved aside from the line by a fraction that isn't zero.
+  claim if succeeds and region is :off(line) {
+    any Ratio.number(aside) returned steps {
+      aside.numerator.value() != 0 and any geometry.scaled(_, step, factor) returned sideways {
+        step == line.direction.turned_left()
+          and factor == steps
+          and any Line.at(on, _, _) returned foot {
+            on == line and Point.plus(foot, sideways) returned result
+          }
+      }
+    }
+  }
+
   band = @next_band()
   loop {
     candidate = match region {
@@ -120,6 +143,12 @@ pub fn Picker.spoke_over(
   step: Point,
   around: Surroundings,
 ) -> Point {
+  claim if succeeds and least.numerator.value() >= 0 {
+    any Ratio.number(multiple) returned steps {
+      is_over(multiple, least) and geometry.scaled(tower, step, steps) returned result
+    }
+  }
+
   band = @next_band()
   loop {
     candidate = geometry.scaled(tower, step, @fraction_over(least, band).number())
@@ -172,6 +201,9 @@ fn Picker.next_band(edit self) -> Band {
 // Each fraction of a try has its own large prime below the line. So none is a plain fraction, and
 // no two are equal, or add up to one.
 fn Picker.fraction(edit self, within_span: Span) -> Ratio {
+  claim within_span.low * result.denominator.value() < 1000 * result.numerator.value()
+  claim 1000 * result.numerator.value() < within_span.high * result.denominator.value()
+
   prime = next_prime(@last_prime)
   @last_prime = prime
   lowest = (within_span.low * prime).floor_div(1000) + 1
@@ -184,6 +216,8 @@ fn Picker.fraction(edit self, within_span: Span) -> Ratio {
 
 // Returns least + excess * (least + 1/2). The half keeps the bands apart even if `least` is 0.
 fn Picker.fraction_over(edit self, least: Ratio, band: Band) -> Ratio {
+  claim if least.numerator.value() >= 0 { is_over(result, least) }
+
   extra = @fraction(excess(band))
   doubled = least.numerator.mul_int(2)
   Ratio {
@@ -191,6 +225,10 @@ fn Picker.fraction_over(edit self, least: Ratio, band: Band) -> Ratio {
       .add(extra.numerator.mul(doubled.add(least.denominator))),
     denominator: least.denominator.mul(extra.denominator).mul_int(2),
   }
+}
+
+spec fn is_over(a: Ratio, b: Ratio) -> Bool {
+  a.numerator.value() * b.denominator.value() > b.numerator.value() * a.denominator.value()
 }
 
 fn next_prime(after: Denominator) -> Denominator {

@@ -21,7 +21,7 @@ type Names {
 }
 
 // A line that has more than a comment on it.
-data Entry { line: SourceLine, text: Text }
+data Entry { line: SourceLine, text: Text, is_claim: Bool }
 
 pub fn read(text: Str) -> Worksheet {
   var names = Names {}
@@ -30,44 +30,87 @@ pub fn read(text: Str) -> Worksheet {
 
 // Reads a parent's problem and a child's method as one worksheet.
 pub fn read_with_problem(problem: Str, method: Str) -> Worksheet {
+  // Whatever the method says, each line of both files is kept, and the problem's come first.
+  claim if succeeds {
+    any entries(problem_text, first_source) returned set {
+      any entries(method_text, second_source) returned own {
+        (problem_text == problem and first_source == :problem)
+          and (method_text == method and second_source == :worksheet)
+          and result.steps.map(step => step.line) == step_lines(set) + step_lines(own)
+          and result.claims.map(about => about.line) == claim_lines(set) + claim_lines(own)
+      }
+    }
+  }
+
+  // Only the problem gives points.
+  claim if succeeds {
+    every step in result.steps {
+      step.action is not :given(_, _) or step.line.source == :problem
+    }
+  }
+
   problem_entries = entries(problem, :problem)
-  goal_entries = problem_entries.filter(entry => entry.is_claim())
+  goal_entries = problem_entries.filter(entry => entry.is_claim)
   var names = Names {}
   setting =
-    names.read_entries(problem_entries.filter(entry => not entry.is_claim()), allows_givens: true)
+    names.read_entries(problem_entries.filter(entry => not entry.is_claim), allows_givens: true)
   if goal_entries.is_empty() { fail NoClaim { source: :problem } }
 
-  answer = names.read_entries(entries(method, :worksheet), allows_givens: false)
+  method_entries = entries(method, :worksheet)
+  answer = names.read_entries(method_entries, allows_givens: false)
 
   // The problem's claims are read last, since they may name what the child makes.
   goals = names.read_entries(goal_entries, allows_givens: false)
-  Worksheet { steps: setting.steps + answer.steps, claims: goals.claims + answer.claims }
+  prove setting.steps.map(step => step.line) == step_lines(problem_entries)
+  prove goals.claims.map(about => about.line) == claim_lines(problem_entries)
+  sheet = Worksheet { steps: setting.steps + answer.steps, claims: goals.claims + answer.claims }
+  prove sheet.steps.map(step => step.line)
+    == step_lines(problem_entries) + step_lines(method_entries)
+  prove sheet.claims.map(about => about.line)
+    == claim_lines(problem_entries) + claim_lines(method_entries)
+  sheet
+}
+
+spec fn step_lines(written: [Entry]) -> [SourceLine] {
+  written.filter(entry => not entry.is_claim).map(entry => entry.line)
+}
+
+spec fn claim_lines(written: [Entry]) -> [SourceLine] {
+  written.filter(entry => entry.is_claim).map(entry => entry.line)
 }
 
 fn entries(text: Str, source: Source) -> List<Entry> {
+  claim every entry in result { entry.line.source == source }
+
   var found = List<Entry>()
   for index, line in with_plain_line_breaks(text).lines() {
     words = line.cut('#').0
     var input = scan.new(words)
     if input.skip_to_token() is none { continue }
-    found.push(Entry { line: SourceLine { source, number: index + 1 }, text: words })
+    is_claim = eat(edit input, "claim")
+    found.push(Entry { line: SourceLine { source, number: index + 1 }, text: words, is_claim })
   }
 
   found
 }
 
-fn Entry.is_claim(self) -> Bool {
-  var input = scan.new(@text)
-  eat(edit input, "claim")
-}
-
 fn Names.read_entries(edit self, written: [Entry], allows_givens: Bool) -> Worksheet {
+  claim if succeeds {
+    result.steps.map(step => step.line) == step_lines(written)
+      and result.claims.map(about => about.line) == claim_lines(written)
+  }
+
+  claim if succeeds and not allows_givens {
+    every step in result.steps { step.action is not :given(_, _) }
+  }
+
   var steps = List<Step>(), claims = List<Claim>()
   for entry in written {
     line = entry.line
     var input = scan.new(entry.text)
     {
-      if eat(edit input, "claim") {
+      if entry.is_claim {
+        expect_word(edit input, "claim")
         claims.push(@read_claim(edit input, line))
       } else {
         steps.push(Step { line, action: @read_action(edit input, allows_givens) })

@@ -13,7 +13,11 @@ pub type TryNumber = Int where 0 <= it < free_tries
 pub data Try { figure: Size = 0, number: TryNumber = 0 }
 
 pub fn Worksheet.figure_count(self) -> Size {
+  // No place that's given is left without a figure.
   claim result >= 1
+  claim every step in @steps {
+    if step.action is :given(_, places) { places.size <= result }
+  }
 
   var count: Size = 1
   for step in @steps {
@@ -24,6 +28,15 @@ pub fn Worksheet.figure_count(self) -> Size {
 }
 
 pub fn Worksheet.tries_per_figure(self) -> Size {
+  claim result
+    == if any step in @steps {
+      step.action is :free_point(_, _) | :circle(_, _, :free) | :circle(_, _, :over(_, _))
+    } {
+      5
+    } else {
+      1
+    }
+
   if @steps.any(step => step.action.is_free()) { free_tries } else { 1 }
 }
 
