@@ -35,3 +35,29 @@ code=0
 "$PROGRAM" growing > out || code=$?
 test "$code" = 3
 grep -q '^UNDECIDED: line [0-9]* needs more arithmetic' out
+
+# A problem with 500 figures, and a method with a free radius, which makes 2,500 tries.
+{
+  printf 'given A = (0, 0)\ngiven B = (1, 7)'
+  for n in $(seq 2 500); do printf ' or (%s, 7)' "$n"; done
+  printf '\nline AB\nclaim M is the midpoint of AB\n'
+} > problem
+echo 'circle c center A any radius over 1/2 AB
+circle d center B same radius as c
+point P where c meets d, upper
+point Q where c meets d, not P
+line PQ
+point M where PQ meets AB' > method
+"$PROGRAM" --problem problem method > out
+test "$(grep -c '^Figure [0-9]*: confirmed exactly' out)" = 500
+
+# Makes 200 free choices in one figure. Each has to keep clear of all the points before it.
+{
+  echo 'given O = (0, 0)'
+  for n in $(seq 1 100); do
+    echo "circle c$n center O any radius
+point P$n anywhere on c$n
+claim P$n is on c$n"
+  done
+} > many
+"$PROGRAM" many > out

@@ -14,7 +14,8 @@ import sys
 from collections import Counter
 from decimal import Decimal, getcontext, localcontext
 from fractions import Fraction
-from itertools import pairwise
+from itertools import combinations, pairwise
+from tempfile import NamedTemporaryFile
 from typing import NamedTuple
 
 getcontext().prec = 400
@@ -284,10 +285,11 @@ def number(text):
     return float(text.replace(" × 10^", "e"))
 
 
-def run_program(lines):
+def run_program(lines, *options):
     """Returns the finished run, and all that's needed to look into a failure."""
     sheet = "\n".join(lines)
-    run = subprocess.run([os.environ["PROGRAM"]], input=sheet, capture_output=True, text=True)
+    command = [os.environ["PROGRAM"], *options]
+    run = subprocess.run(command, input=sheet, capture_output=True, text=True)
     return run, f"{sheet}\n{run.stdout}{run.stderr}"
 
 
@@ -343,15 +345,131 @@ def compare(seed, tried):
         tried["refusal", reason] += 1
 
 
+def replay(steps, figure):
+    """Returns one figure's points. A step is its line's name and its words."""
+    points, curves, radii = {}, {}, {}
+    for where, step in steps:
+        kind, name, *words = step.replace(",", " ,").split()
+        named = [points[p] for p in re.findall(r"P\d+", step) if p in points]
+        try:
+            if kind == "given":
+                places = re.findall(r"\((\S+), (\S+)\)", step)
+                points[name] = tuple(map(decimal, places[figure % len(places)]))
+            elif kind == "line":
+                curves[name] = line(*named)
+            elif kind == "circle":
+                radii[name] = radii[words[-1]] if "same" in words else distance(*named[-2:])
+                curves[name] = circle(named[0], radii[name])
+            else:
+                found = crossings(curves[words[1]], curves[words[3]])
+                choice = re.sub(r"P\d+", "{}", " ".join(words[4:]))
+                points[name] = choose(found, choice, named[-1] if named else None)
+        except Refused as reason:
+            raise Refused(f"{where}: {reason}") from None
+    return points
+
+
+def with_shared_radii(rng, steps):
+    """Yields the steps, with some circles changed to take an earlier one's radius."""
+    circles = []
+    for step in steps:
+        if step.startswith("circle"):
+            if circles and rng.random() < 0.15:
+                step = f"{' '.join(step.split()[:4])} same radius as {rng.choice(circles)}"
+            circles.append(step.split()[1])
+        yield step
+
+
+LAST_LINES = {
+    "misses": (1, "NOT CORRECT: the method misses in figure {}."),
+    "can't be done": (2, "NOT CHECKED: the method can't be done in figure {}."),
+    "confirmed exactly": (0, "CORRECT: every claim is exactly true in every figure tried."),
+}
+
+
+def compare_method(seed, tried):
+    """Splits a construction into a problem and a method, and moves a given point twice."""
+    rng = random.Random(seed)
+    figure = Figure(rng, size=7)
+    steps = list(with_shared_radii(rng, figure.steps))
+    givens = sum(step.startswith("given") for step in steps)
+    for _ in range(2):
+        steps[givens - 1] += f" or ({rng.choice(WHOLE)}, {rng.choice(AWKWARD)})"
+
+    # The claim is about lengths that are equal in the first figure, if there are any.
+    def gap(points, names):
+        p, q, r, s = (points[name] for name in names)
+        return abs(distance(p, q) - distance(r, s))
+
+    pairs = list(combinations(figure.points, 2))
+    candidates = [first + second for first, second in combinations(pairs, 2)]
+    rng.shuffle(candidates)
+    names = min(candidates, key=lambda names: gap(figure.points, names) > TINY)
+
+    split = rng.randint(givens, len(steps))
+    problem, method = steps[:split], steps[split:]
+    numbered = [(f"problem line {n}", step) for n, step in enumerate(problem, 1)]
+    numbered += [(f"line {n}", step) for n, step in enumerate(method, 1)]
+    results = []
+    for index in range(3):
+        try:
+            is_true = gap(replay(numbered, index), names) < TINY
+            results.append("confirmed exactly" if is_true else "misses")
+        except Refused as reason:
+            results.append(f"can't be done ({reason})")
+
+    problem.append("claim {}{} = {}{}".format(*names))
+    with NamedTemporaryFile("w") as file:
+        print(*problem, sep="\n", file=file, flush=True)
+        run, context = run_program(method, "--problem", file.name)
+    context = f"{results}\n{problem}\n{context}"
+
+    grades = [result.split(" (")[0] for result in results]
+    worst = next(grade for grade in LAST_LINES if grade in grades)
+    code, last_line = LAST_LINES[worst]
+    summary, *_, ending = run.stdout.split("\n\n")
+    assert summary.splitlines() == [f"Figure {n}: {r}." for n, r in enumerate(results, 1)], context
+    assert run.returncode == code, context
+    assert ending == last_line.format(grades.index(worst) + 1) + "\n", context
+    tried["worst", worst] += 1
+
+
+def compare_free_choices(seed):
+    """Makes each free choice in a random figure, and claims just what its words say."""
+    rng = random.Random(seed)
+    while not (figure := Figure(rng, size=8)).circles:
+        pass
+    p, q, *_, c = last_names(figure)
+    run, context = run_program([
+        *figure.steps,
+        f"point F anywhere between {p} and {q}",
+        f"claim angle {p}F{q} = 180",
+        f"point G anywhere on {c}",
+        f"claim G is on {c}",
+        # A circle through H has a second crossing only if H is off the line of the centers.
+        f"point H anywhere off {p}{q}",
+        f"circle h1 center {p} through H",
+        f"circle h2 center {q} through H",
+        "point I where h1 meets h2, not H",
+        f"circle j center {p} any radius over {p}{q}",
+        f"line {p}{q}",
+        f"point J where j meets {p}{q}, nearer to {q}",
+        f"claim angle {p}{q}J = 180",
+    ])
+    assert run.returncode == 0, context
+
+
 def main(count=40):
     tried = Counter()
     for seed in range(int(count)):
         compare(seed, tried)
+        compare_method(seed, tried)
+        compare_free_choices(seed)
 
     # A generator that stopped reaching a case would otherwise pass.
     kinds = Counter(kind for kind, _ in tried)
     assert kinds["choice"] == 7 and kinds["refusal"] == 7 and tried["depth", MAX_NESTING], tried
-    assert kinds["true"] == kinds["false"] == 13, tried
+    assert kinds["true"] == kinds["false"] == 13 and kinds["worst"] == 3, tried
 
 
 if __name__ == "__main__":
