@@ -48,6 +48,8 @@
 - One calculation may do a fixed amount of work, a few seconds' worth, and past that the answer is
   undecided. Numbers of some 100,000 digits reach that limit, and so can some 28 unrelated roots in
   one figure, or a point that depends on 8 or more. A whole check has no limit.
+- A free radius is measured against every earlier point, so a point with enormous numbers can leave
+  its try undecided.
 - An angle that misses by less than about 10^-2400 degrees may be too much work to measure.
 - A miss is reported without its first quantity's size, if only that is too much work to measure.
 - If one claim is too much work, the others are still judged, and a miss among them still counts.

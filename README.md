@@ -1,7 +1,7 @@
 # Compass Construction Checker
 Checks a ruler-and-compass construction with exact square roots, and tells a true solution from one
-that only looks right. It judges the figure that's given, so it doesn't show that a method works for
-every figure.
+that only looks right. It judges the figures that are given, with a few picks for each free choice.
+Passing doesn't prove that a method works for every figure.
 
 To build it you need Stet, Python 3.11 or later and a C compiler. `stet build` writes tmp/main, and
 the folder main.foreign that has to stay beside it.
@@ -9,6 +9,7 @@ the folder main.foreign that has to stay beside it.
     tmp/main examples/durer.txt
     tmp/main --formulas examples/pentagon.txt
     tmp/main < examples/triangle.txt
+    tmp/main --problem examples/bisect-problem.txt examples/bisect-method.txt
 
 The report lists the points, says which are exactly the same point, and then judges each claim.
 `--formulas` writes the coordinates exactly, as in `C = (1/2, √3/2)`. The first report above ends:
@@ -23,7 +24,7 @@ The report lists the points, says which are exactly the same point, and then jud
 |-|-|
 | 0 | Correct: every claim is exactly true. |
 | 1 | Not correct: a claim misses. |
-| 2 | Not checked: the file can't be read, has no claim, or has a line that can't be understood or done. |
+| 2 | Not checked: a file can't be read, has no claim, or has a line that can't be understood or done. |
 | 3 | Undecided: roots nest more than 6 deep, or the arithmetic is too much. It may still be right. |
 | 4 | The report couldn't be written. |
 
@@ -54,6 +55,56 @@ Where two curves meet twice, say which point you mean: `upper`, `lower`, `left`,
 | Directions | `AC is parallel to DB`, `AB is perpendicular to CD` |
 | Points | `C = D`, `M is the midpoint of AB`, `M is on CD`, `D is on c` |
 
+## Setting a problem
+`--problem PROBLEM` names a parent's worksheet. Its steps come first and then the child's, with one set
+of names. It needs a claim, which may name points and circles that the child has to make. The child
+may add claims, but no `given`. Messages call its lines `problem line 4`.
+
+One figure can be lucky, so any worksheet can have several. `given C = (0, 4) or (1, 3) or (6, 2)`
+places C in figures 1, 2 and 3. A point with one place keeps it, and longer lists have to be equally
+long.
+
+## Free choices
+    point P anywhere between A and B
+    point P anywhere off AB
+    point P anywhere on c
+    circle c center A any radius
+    circle c center A any radius over 1/2 AB
+
+The factor is optional, and AB needn't be drawn, but A and B have to differ.
+`circle d center B same radius as c` reuses any circle's radius, and isn't a free choice.
+
+With free choices, each figure gets five tries. What a choice allows is cut into five bands, and each
+try takes another one, in an order that changes from one choice to the next.
+
+| Choice | Its five picks |
+|-|-|
+| `between A and B` | From 1% to 99% of the way, with one in the first tenth and one in the last. |
+| `off AB` | Three on one side and two on the other, from 0.02 to 8 times AB away from the line. Some are beside the segment, and some are beyond each end. |
+| `on c` | About 72° apart, so that every quarter of the circle gets one. |
+| `any radius` | From under 1/20 of the way to the nearest earlier point, to about 5 to 20 times the way to the farthest. With no such point, both count as 1. |
+| `any radius over` | From barely over that length to more than 6 times it. |
+
+Within its band, a pick is a fraction from a generator with a fixed seed, so it's exact and the same on
+every run. Each fraction of a try has its own prime denominator above 1,000, which keeps the picks
+from matching each other or a plain fraction. A pick is made again if it would put a point on an
+earlier one, or a circle through one, or repeat a radius. It depends only on the steps above it, so a
+child can't move the problem's points.
+
+Five tries are a sample. They don't try every combination of several choices, and a method that fails
+only in a narrow range can pass.
+
+## The report on several tries
+Each try is judged by itself, and a figure takes its worst result. From the worst, these are `misses`,
+`can't be done`, `undecided` and `confirmed exactly`, with exit codes 1, 2, 3 and 0.
+
+    Figure 1: confirmed exactly.
+    Figure 2: misses.
+    Figure 3: misses.
+
+The worst of all gives the exit code and the last line. Unless that's `confirmed exactly`, the report
+shows the first try that had it, with its free points and radii marked `free`.
+
 ## How sure it is
 Stet does the geometry and the judging. Python's `fractions` and `math.isqrt` do the arithmetic, in
 src/arithmetic.py, which gives every number one exact form. No float is used in either.
@@ -69,14 +120,22 @@ src/arithmetic.py, which gives every number one exact form. No float is used in 
   on it that leave out zero.
 - No root nests more than 6 deep. One is refused as too deep only if the search for it among the
   earlier roots finds nothing, and it has a root inside it that's 6 deep.
-- If a step needs a root that's too deep, the construction is undecided, and so is every claim. A step
+- If a step needs a root that's too deep, that try is undecided, and so is each of its claims. A step
   that's found to be impossible is never passed over, and claims are judged only once every step has
   been carried out.
 - In a finished figure, a claim is undecided only if the work runs out on finding its two quantities,
   or on measuring the gap between them. Angles that may be equal get their exact comparison first.
-- Every claim gets its own verdict. A construction is correct just when it has claims and all are
-  confirmed, and not correct just when one misses. The exit code is that conclusion's, or 4 if the
-  report is lost. A file that can't be read, or a line that's refused, gives 2.
+- Every claim gets its own verdict. A try is correct just when it has claims and all are confirmed,
+  and not correct just when one misses.
+- Every figure is tried, five times if there's a free choice, with each given point at that figure's
+  place. A method is correct only if every one of those tries is. It takes the worst try's result, so
+  a miss in any try counts.
+- The exit code is that result's, or 4 if the report is lost. A file that can't be read, or a line
+  that's refused, gives 2.
+- Each step and claim that's found in the problem gets its place in what's checked, ahead of the
+  child's. Only the problem gives points, and no step moves or removes an earlier point.
+- A free point is never on top of an earlier one. The fraction that places it is between 0 and 1 for
+  `between`, and isn't 0 for `off`. The multiple of AB for `over` is more than the one that's written.
 - A point is matched to an earlier one just when their coordinates have the same exact forms.
 - Of two crossings, neither is taken unless the worksheet makes a choice, and comparing the two by
   that choice finds no tie. `not A` only chooses between them if the other one is exactly A.
@@ -86,12 +145,15 @@ src/arithmetic.py, which gives every number one exact form. No float is used in 
 - Where curves cross, which steps are impossible, which crossing the other choices mean, and which
   quantities a claim compares.
 - The exact comparison of angles.
-- Reading a worksheet, and the report's words and digits.
+- That the geometry turns a pick's fractions into a point or a radius that obeys its words, that picks
+  are spread as described, and that a child's steps don't change the problem's picks.
+- Reading a worksheet, including that a child can't reuse a name, and the report's words and digits.
 - That a modest figure gets an answer. Nothing guarantees it: of random figures within the depth, all
   1,000 with 20 points did, but 7 of 500 with 30 points ran out of work on a step or a claim.
 
 The tests include the regular 17-gon, and 40 random 20-point constructions that are compared with
-separate 400-digit geometry, on every kind of choice, claim and impossible step. To try more, run
+separate 400-digit geometry, on every kind of choice, claim and impossible step. So are 40 random
+problems with three figures each, and 40 more figures get free choices. To try more, run
 `PROGRAM=tmp/main test/model.py 1000`.
 
 **Checked as it runs:** Python's answers fit their types, and no lower bound is above its upper one.
