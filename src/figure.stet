@@ -127,6 +127,14 @@ fn Figure.carry_out(edit self, action: Action) {
       and Ratio.number(place.y) returned mark.position.y
   }
 
+  // A free point is the one that was picked for its words.
+  claim if succeeds and action is :free_point(_, anywhere) {
+    @marks.last() is some(mark)
+      and any Figure.region(_, words) returned region {
+        words == anywhere and Picker.point(_, _, region, _) returned mark.position
+      }
+  }
+
   // A free point never lands on an earlier one.
   claim if succeeds and action is :free_point(name, _) {
     @marks.last() is some(mark)
@@ -175,6 +183,12 @@ fn Figure.spoke(self, circle: Str) -> read Point {
 }
 
 fn Figure.spoke_for(edit self, center: Str, radius: Radius) -> Point {
+  claim if succeeds and radius is :over(factor, segment) {
+    any Figure.step_along(_, ends) returned some(step) {
+      ends == segment and Picker.spoke_over(_, _, factor, step, _) returned result
+    }
+  }
+
   match radius {
     :length(segment) => @step_along(segment) else fail Obstacle.no_radius
     :same_as(circle) => @spoke(circle)
@@ -201,6 +215,14 @@ fn Figure.surroundings(self, center: Str) -> Surroundings {
 }
 
 fn Figure.region(self, anywhere: Anywhere) -> Region {
+  claim if succeeds {
+    match anywhere {
+      :between(segment) => result is :between(line) and line.start == @position(segment.start)
+      :off(segment) => result is :off(line) and line.start == @position(segment.start)
+      :on(_) => result is :on(_, _)
+    }
+  }
+
   match anywhere {
     :between(segment) => :between(@line_through(segment))
     :off(segment) => :off(@line_through(segment))

@@ -42,6 +42,15 @@ fn complain(code: u8, message: Str) -> u8 {
 }
 
 fn read_worksheet(options: Options) -> Worksheet {
+  // A problem that's named is never left out, or taken for the child's file.
+  claim if succeeds and options.problem is not none {
+    any reader.read_with_problem(problem, method_text) returned sheet {
+      sheet == result
+        and read_text(options.problem) returned problem
+        and read_text(options.file) returned method_text
+    }
+  }
+
   problem_file = options.problem else return reader.read(read_text(options.file))
   problem = read_text(problem_file)
   reader.read_with_problem(problem, read_text(options.file))
@@ -66,6 +75,8 @@ fn answer(sheet: Worksheet, notation: report.Notation) -> Answer {
         }
     }
   }
+
+  claim if sheet.has_one_try() { fails == check.check failed _ }
 
   // With several, it's the worst figure's.
   claim if succeeds and not sheet.has_one_try() {
@@ -96,13 +107,16 @@ fn main() -> u8 {
   }
 
   // One that can't be understood or carried out is neither passed nor marked wrong.
-  claim result == 2 or not (read_worksheet failed _ or answer failed _)
+  claim result == 2 or not (read_text failed _ or answer failed _)
+  claim result == 2 or not (reader.read failed _ or reader.read_with_problem failed _)
 
   // Nor is one that wasn't checked for another reason. Only `--help` and the like give 0 then.
   claim result == 2 or answer returned _ or cli.report returned result
 
   // What's checked is the worksheet that was read.
-  claim before answer(sheet, _) { read_worksheet returned sheet }
+  claim before answer(sheet, _) {
+    reader.read returned sheet or reader.read_with_problem returned sheet
+  }
 
   options = cli.read<Options>("compass") catch e { return cli.report(e) }
   notation: report.Notation = if options.formulas { :formulas } else { :decimals }

@@ -40,7 +40,11 @@ pub fn Worksheet.tries_per_figure(self) -> Size {
   if @steps.any(step => step.action.is_free()) { free_tries } else { 1 }
 }
 
-pub fn Worksheet.has_one_try(self) -> Bool { @figure_count() == 1 and @tries_per_figure() == 1 }
+pub fn Worksheet.has_one_try(self) -> Bool {
+  claim result == (@figure_count() * @tries_per_figure() == 1)
+
+  @figure_count() == 1 and @tries_per_figure() == 1
+}
 
 // Which file a line is in: the parent's problem, or the worksheet that's being checked.
 pub type Source = problem | worksheet
