@@ -1,13 +1,10 @@
 # Notes
 
 ## Open questions
-- **Should a child's own line be able to keep the problem's claims from being judged?** It can, since
-  each try follows the rules for a single figure. After a spare step that's impossible or too deep,
-  or a claim about the direction from a point to itself, the try can't be done or is undecided, even
-  if the problem's claim would have missed. It's never correct.
-- **Does a try that can't be done show its free radii?** The ticket says "only its points so far".
-  The free radii so far are listed too, since they're often the reason, and with `--formulas` so are
-  the nested roots.
+- **How should `--places` show a miss that would round to zero?** The ticket rounds each number after
+  `about`, but "too long by about 0.00" would break rule 3. So just that number keeps its six digits,
+  as in "too long by about 7.56888 × 10^-9". "By less than 0.01" would be easier for a child to read,
+  but wouldn't say how far.
 
 ## Rules that must always hold
 1. A claim is confirmed only by exact calculation. A near miss never passes, however near it is.
@@ -21,6 +18,8 @@
 7. A method is correct only if every claim is exactly true in every try of every figure.
 8. Nothing that a child writes can change or drop the problem's points or claims.
 9. A free choice always obeys its words, so no method is marked wrong for a pick that it ruled out.
+10. `--places` changes no verdict, no last line and no exit code of a check, and a report without it
+    isn't touched by it.
 
 ## Other rules
 - A line, and so a comment, ends at any of Unicode's line breaks, such as a lone CR.
@@ -53,3 +52,9 @@
 - An angle that misses by less than about 10^-2400 degrees may be too much work to measure.
 - A miss is reported without its first quantity's size, if only that is too much work to measure.
 - If one claim is too much work, the others are still judged, and a miss among them still counts.
+- A child's own line may stop a try, so that the problem's claims aren't judged there.
+- A try that can't be done lists its free radii so far, and with `--formulas` its nested roots.
+- With `--places`, a coordinate, a free radius or a miss's first quantity may round to `0.00`, which
+  never has a sign. A first quantity that's exactly zero has no `about`, and is written `0`.
+- A number after `about` that's too much work to round keeps its six digits. One that neither bounds
+  nor exact calculation can tell from halfway, within the work allowed, is rounded as if it were.
