@@ -1,4 +1,4 @@
-// compass [--formulas] [--problem PROBLEM] [FILE]
+// compass [--formulas] [--places N] [--problem PROBLEM] [FILE]
 //
 // Checks the construction in the named worksheet, or in standard input if there's none.
 import cli
@@ -9,16 +9,20 @@ import ./figure { Impasse }
 import ./method
 import ./reader
 import ./report
+import ./rounding
 import ./worksheet { Mistake, NoClaim, Worksheet }
 
 // Checks a ruler-and-compass construction exactly.
 data Options {
   file: cli.File?,
-  problem: cli.File?,  // check the worksheet as a method for this problem
-  formulas: Bool,      // write coordinates with square roots, and not as decimals
+  problem: cli.File?,        // check the worksheet as a method for this problem
+  formulas: Bool,            // write coordinates with square roots, and not as decimals
+  places: rounding.Places?,  // round decimals to N places, from 0 to 12
 }
 
-Options is cli.Cli { file as "FILE", problem as "--problem PROBLEM" }
+Options is cli.Cli {
+  file as "FILE", problem as "--problem PROBLEM", places as "--places N"
+}
 
 const not_checked = 2
 const output_lost = 4
@@ -62,7 +66,7 @@ fn read_text(file: cli.File?) -> Text { io.reader_or_stdin(file?.path()).read_al
 // What a check comes to.
 data Answer { text: Text, code: u8 }
 
-fn answer(sheet: Worksheet, notation: report.Notation) -> Answer {
+fn answer(sheet: Worksheet, style: report.Style) -> Answer {
   // With one try in all, the exit code is its conclusion's.
   claim if succeeds and sheet.has_one_try() {
     any check.check(checked, _) returned outcome {
@@ -93,11 +97,11 @@ fn answer(sheet: Worksheet, notation: report.Notation) -> Answer {
 
   if sheet.has_one_try() {
     outcome = check.check(sheet)
-    return Answer { text: report.text(outcome, notation), code: exit_code(outcome.conclusion()) }
+    return Answer { text: report.text(outcome, style), code: exit_code(outcome.conclusion()) }
   }
 
   survey = method.survey(sheet)
-  Answer { text: report.survey_text(survey, notation), code: survey_exit_code(survey.grade()) }
+  Answer { text: report.survey_text(survey, style), code: survey_exit_code(survey.grade()) }
 }
 
 fn main() -> u8 {
@@ -120,7 +124,8 @@ fn main() -> u8 {
 
   options = cli.read<Options>("compass") catch e { return cli.report(e) }
   notation: report.Notation = if options.formulas { :formulas } else { :decimals }
-  reply = answer(read_worksheet(options), notation) catch e {
+  style = report.Style { notation, places: options.places }
+  reply = answer(read_worksheet(options), style) catch e {
     return complain(not_checked, match e {
       io.Error(reason) => "{reason}"
       Mistake(mistake) => mistake.description()

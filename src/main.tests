@@ -454,3 +454,61 @@ test "free radii are listed after the points, in decimals" with scenarios {
     )
   })
 }
+
+const apex = """
+  given A = (0, 0)
+  given B = (4, 0)
+  circle c center A through B
+  circle d center B through A
+  point C where c meets d, upper
+
+  """
+
+test "coordinates can be rounded to more places than six digits hold" with scenarios {
+  stdout = """
+    Points, to 12 places:
+      A = (0.000000000000, 0.000000000000), given
+      B = (4.000000000000, 0.000000000000), given
+      C = (2.000000000000, 3.464101615138)
+
+    Claims:
+      angle ACB = 60: confirmed exactly.
+
+    CORRECT: every claim is exactly true in this figure.
+
+    """
+
+  with_tool(() => {
+    expect run_command("--places 12", input: apex + "claim angle ACB = 60\n")
+      == CommandResult { stdout }
+  })
+}
+
+test "a figure that can't be done has its points rounded" with scenarios {
+  stdout = """
+    Figure 1: confirmed exactly.
+    Figure 2: can't be done (line 3: these two meet twice, and the choice fits both points equally well).
+
+    Points, to 3 places:
+      A = (0.000, 0.000), given
+      B = (0.000, 4.000), given
+
+    NOT CHECKED: the method can't be done in figure 2.
+
+    """
+
+  with_tool(() => {
+    write_file("set.txt", midpoint_problem)
+    expect run_command("--places 3 --problem set.txt", input: midpoint_method)
+      == CommandResult { exit_code: 2, stdout }
+  })
+}
+
+test "places that aren't a whole number from 0 to 12 are refused" with scenarios {
+  with_tool(() => {
+    for places in ["13", "-1", "2.5", "two", "99999999999999999999", ""] {
+      run = run_command("--places {places}", input: apex + "claim AC = BC\n")
+      expect run.exit_code == 2 and run.stdout == "" and run.stderr.lines()[0].contains("--places")
+    }
+  })
+}

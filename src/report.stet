@@ -5,28 +5,33 @@ import ./estimate
 import ./figure { Figure, Limit, Mark }
 import ./formula
 import ./method { Grade, Survey, Trial }
+import ./rounding { Places }
 import ./tower { Tower, max_nesting }
 import ./verdict { Amount, Miss }
 import ./worksheet { Statement }
 
-// How coordinates are written. It has no bearing on any verdict.
+// How coordinates are written.
 pub type Notation = decimals | formulas
 
+// How numbers are written. It has no bearing on any verdict. With no `places`, a decimal has six
+// digits.
+pub data Style { notation: Notation = :decimals, places: Places? = none }
+
 // The report on a worksheet with one try in all.
-pub fn text(outcome: Outcome, notation: Notation) -> Text {
-  "{sections(outcome, notation)}{last_line(outcome)}\n"
+pub fn text(outcome: Outcome, style: Style) -> Text {
+  "{sections(outcome, style)}{last_line(outcome)}\n"
 }
 
 // The report on a worksheet with several tries.
-pub fn survey_text(survey: Survey, notation: Notation) -> Text {
+pub fn survey_text(survey: Survey, style: Style) -> Text {
   var summary = ""
   for index, trial in survey.figures { summary.add("Figure {index + 1}: {result_words(trial)}.\n") }
 
   worst = survey.worst_figure()
   details = match survey.figures[worst] {
     :judged(outcome) if outcome.conclusion() == :correct => ""
-    :judged(outcome) => sections(outcome, notation)
-    :impossible(impasse) => figure_sections(impasse.drawn, notation)
+    :judged(outcome) => sections(outcome, style)
+    :impossible(impasse) => figure_sections(impasse.drawn, style)
   }
 
   "{summary}\n{details}{survey_last_line(survey.grade(), worst + 1)}\n"
@@ -54,8 +59,8 @@ fn survey_last_line(grade: Grade, figure_number: Int) -> Text {
   }
 }
 
-fn sections(outcome: Outcome, notation: Notation) -> Text {
-  figure_sections(outcome.drawn, notation)
+fn sections(outcome: Outcome, style: Style) -> Text {
+  figure_sections(outcome.drawn, style)
     + section("Claims", outcome.rulings.map(ruling => ruling_line(ruling, outcome)))
 }
 
@@ -64,19 +69,23 @@ fn section(title: Str, lines: [Text]) -> Text {
   "{title}:\n{lines.map(line => "  {line}\n").join("")}\n"
 }
 
-fn figure_sections(drawn: Figure, notation: Notation) -> Text {
-  lines = points(drawn, notation) + drawn.free_circles.map(name => free_radius(drawn, name))
-  match notation {
-    :decimals => section("Points, to {estimate.shown_digits} digits", lines)
+fn figure_sections(drawn: Figure, style: Style) -> Text {
+  lines = points(drawn, style) + drawn.free_circles.map(name => free_radius(drawn, name))
+  match style.notation {
+    :decimals => section("Points, to {precision(style.places)}", lines)
     :formulas =>
       section("Points", lines) + section("Nested roots", formula.definitions(drawn.tower))
   }
 }
 
-fn points(drawn: Figure, notation: Notation) -> List<Text> {
+fn precision(places: Places?) -> Text {
+  places?.with_noun("place", "places") else "{estimate.shown_digits} digits"
+}
+
+fn points(drawn: Figure, style: Style) -> List<Text> {
   var lines = List<Text>()
   for index, mark in drawn.marks {
-    var line = located(drawn.tower, mark, notation)
+    var line = located(drawn.tower, mark, style)
     match mark.origin {
       :given => line.add(", given")
       :free => line.add(", free")
@@ -102,18 +111,19 @@ fn free_radius(drawn: Figure, name: Str) -> Text {
   "{name} has radius {radius.size_text()}, free"
 }
 
-fn located(tower: Tower, mark: Mark, notation: Notation) -> Text {
+fn located(tower: Tower, mark: Mark, style: Style) -> Text {
   {
-    x = coordinate(tower, mark.position.x, notation)
-    y = coordinate(tower, mark.position.y, notation)
+    x = coordinate(tower, mark.position.x, style)
+    y = coordinate(tower, mark.position.y, style)
     "{mark.name} = ({x}, {y})"
   } catch TooMuchWork(_) {
     "{mark.name} is too much work to write in decimals"
   }
 }
 
-fn coordinate(tower: Tower, number: Number, notation: Notation) -> Text {
-  match notation {
+fn coordinate(tower: Tower, number: Number, style: Style) -> Text {
+  match style.notation {
+    :decimals if style.places is some(places) => rounding.coordinate(tower, number, places).text()
     :decimals => estimate.decimal(tower, number)
     :formulas => formula.text(tower, number)
   }

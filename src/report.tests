@@ -100,7 +100,7 @@ test "a miss is reported, even if the first quantity is too small to measure" {
 
 test "a point that's too much work to write doesn't cost the verdict" {
   sheet = "given A = (0, 0)\ngiven B = (1/1{"0".repeat(200_000)}, 0)\nclaim A = A"
-  written = text(check.check(reader.read(sheet)), :decimals)
+  written = text(check.check(reader.read(sheet)), Style {})
   expect written.contains("  B is too much work to write in decimals, given\n")
   expect written.ends_with("\nCORRECT: every claim is exactly true in this figure.\n")
 }
