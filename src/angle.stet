@@ -89,6 +89,40 @@ pub fn are_equal(tower: Tower, a: Angle, b: Angle) -> Bool {
     and geometry.cross(tower, first.direction, second.direction).is_zero()
 }
 
+// Says whether `a` less `b` is exactly this many degrees.
+pub fn differ_by(tower: Tower, a: Angle, b: Angle, degrees: Ratio) -> Bool {
+  // This spares an angle such as 51.4285° from being repeated a great many times.
+  if a.exact_degrees(tower) is some(first) and b.exact_degrees(tower) is some(second) {
+    return first.minus(second).minus(degrees).numerator.is_zero()
+  }
+
+  // Clear the fractions, so that the gap becomes a whole number of half turns.
+  (p, q, gap) = (a.factor, b.factor, Angle.degrees(degrees).factor)
+  a_count = p.numerator.mul(q.denominator).mul(gap.denominator).magnitude
+  b_count = q.numerator.mul(p.denominator).mul(gap.denominator).magnitude
+  half_turns = gap.numerator.mul(p.denominator).mul(q.denominator)
+  common = a_count.gcd(b_count).gcd(half_turns.magnitude)
+  first = repeated(tower, a.direction, divided(a_count, common))
+  second = repeated(tower, b.direction, divided(b_count, common))
+  first.half_turns.sub(second.half_turns).mul(common.to_integer()) == half_turns
+    and geometry.cross(tower, first.direction, second.direction).is_zero()
+}
+
+// Returns the angle's size, if its direction is at a whole number of 256ths of a degree. Those
+// include all that halving whole degrees can reach, within the depth that's supported.
+fn Angle.exact_degrees(self, tower: Tower) -> Ratio? {
+  if @factor.numerator.is_zero() { return Ratio.whole(0) }
+  once = Angle { direction: @direction, factor: Ratio.whole(1) }
+  bounds = once.bounds(tower, 64)
+  guess = Ratio { numerator: bounds.high.shr(56), denominator: Integer.from_int(256) }
+  if guess.numerator.shl(56).compare(bounds.low) < 0 { return none }
+  if not are_equal(tower, once, Angle.degrees(guess)) { return none }
+  Ratio {
+    numerator: guess.numerator.mul(@factor.numerator),
+    denominator: guess.denominator.mul(@factor.denominator),
+  }
+}
+
 fn divided(n: Nat, divisor: Nat) -> Nat {
   (n.div_rem(divisor) else panic("neither factor is zero")).quotient
 }

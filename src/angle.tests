@@ -35,6 +35,35 @@ test "whole turns aren't forgotten" {
   expect not are_equal(Tower.new(), nine_eighths, Angle.degrees(Ratio.whole(each(45, 225, 765))))
 }
 
+fn written(text: Str) -> Ratio { Ratio.parse(text) else panic("it's a number") }
+
+test "two angles differ by just their gap, taken in the right order" {
+  // The angles of (2, 1) and (1, 3) aren't fractions of a degree, but they're 45° apart.
+  for (a, a_times, b, b_times, gap) in [
+    (at(1, 1), "1", at(-1, 0), "1/8", "22.5"),
+    (at(1, 1), "1", at(-1, 1), "0.333333333333", "0.000000000045"),
+    (at(-1, 0), "0.000000000001", at(2, 1), "0", "0.00000000018"),
+    (at(0, 1), "1", at(1, 0), "1", "90"),
+    (at(1, 3), "1", at(2, 1), "1", "45"),
+    (at(1, 3), "0.001", at(2, 1), "0.001", "0.045"),
+    (at(1, 3), "9", at(3, 4), "4.5", "405"),
+  ] {
+    tower = Tower.new()
+    wide = Angle.between(tower, at(1, 0), a, written(a_times))
+    narrow = Angle.between(tower, at(1, 0), b, written(b_times))
+    expect differ_by(tower, wide, narrow, written(gap))
+    expect differ_by(tower, narrow, wide, written(gap).negated())
+    expect not differ_by(tower, narrow, wide, written(gap))
+    expect not differ_by(tower, wide, narrow, written(gap).minus(written("1/2")))
+  }
+}
+
+test "an angle that's a hair from a whole degree isn't taken for it" {
+  long = Integer.from_int(10).pow(40)
+  nearly = from_axis(Point { x: Number.whole(long), y: Number.whole(long.add_int(1)) }, 1)
+  expect not differ_by(Tower.new(), nearly, Angle.degrees(written("22.5")), written("22.5"))
+}
+
 test "the bounds on a known angle hold it, and are tight" {
   way = each(Compass.all)
   bounds = from_axis(at(way.x, way.y), 1).bounds(Tower.new(), 500)

@@ -31,6 +31,13 @@ fn parse_digits(text: Str) -> Integer? {
 
 pub fn Ratio.negated(self) -> Ratio { Ratio { ..self, numerator: @numerator.neg() } }
 
+pub fn Ratio.minus(self, other: Ratio) -> Ratio {
+  Ratio {
+    numerator: @numerator.mul(other.denominator).sub(other.numerator.mul(@denominator)),
+    denominator: @denominator.mul(other.denominator),
+  }
+}
+
 pub fn Ratio.of(self, n: Integer, rounding: Round) -> Integer {
   n.mul(@numerator).div_rounded(@denominator, rounding) else panic("a denominator is positive")
 }
