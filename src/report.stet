@@ -1,13 +1,13 @@
 // Words an outcome for a parent.
 import ./arithmetic { Number, TooMuchWork }
 import ./check { Outcome, Ruling }
-import ./estimate
+import ./estimate { Estimate }
 import ./figure { Figure, Limit, Mark }
 import ./formula
 import ./method { Grade, Survey, Trial }
 import ./rounding { Places }
 import ./tower { Tower, max_nesting }
-import ./verdict { Amount, Miss }
+import ./verdict { Comparison, Miss }
 import ./worksheet { Statement }
 
 // How coordinates are written.
@@ -61,7 +61,7 @@ fn survey_last_line(grade: Grade, figure_number: Int) -> Text {
 
 fn sections(outcome: Outcome, style: Style) -> Text {
   figure_sections(outcome.drawn, style)
-    + section("Claims", outcome.rulings.map(ruling => ruling_line(ruling, outcome)))
+    + section("Claims", outcome.rulings.map(ruling => ruling_line(ruling, outcome, style.places)))
 }
 
 fn section(title: Str, lines: [Text]) -> Text {
@@ -70,7 +70,8 @@ fn section(title: Str, lines: [Text]) -> Text {
 }
 
 fn figure_sections(drawn: Figure, style: Style) -> Text {
-  lines = points(drawn, style) + drawn.free_circles.map(name => free_radius(drawn, name))
+  lines =
+    points(drawn, style) + drawn.free_circles.map(name => free_radius(drawn, name, style.places))
   match style.notation {
     :decimals => section("Points, to {precision(style.places)}", lines)
     :formulas =>
@@ -102,13 +103,20 @@ fn points(drawn: Figure, style: Style) -> List<Text> {
   lines
 }
 
-fn free_radius(drawn: Figure, name: Str) -> Text {
+fn free_radius(drawn: Figure, name: Str, places: Places?) -> Text {
   squared = drawn.circle(name).radius_squared
-  radius = estimate.sharpen(bits => drawn.tower.root_bounds(squared, bits)) catch TooMuchWork(_) {
+  radius = length(drawn.tower, squared, places) catch TooMuchWork(_) {
     return "{name} has a radius that's too much work to write in decimals, free"
   }
 
-  "{name} has radius {radius.size_text()}, free"
+  "{name} has radius {radius}, free"
+}
+
+fn length(tower: Tower, squared: Number, places: Places?) -> Text {
+  match places {
+    some(count) => rounding.length(tower, squared, count).size_text()
+    none => estimate.sharpen(bits => tower.root_bounds(squared, bits)).size_text()
+  }
 }
 
 fn located(tower: Tower, mark: Mark, style: Style) -> Text {
@@ -129,26 +137,27 @@ fn coordinate(tower: Tower, number: Number, style: Style) -> Text {
   }
 }
 
-fn ruling_line(ruling: Ruling, outcome: Outcome) -> Text {
+fn ruling_line(ruling: Ruling, outcome: Outcome, places: Places?) -> Text {
   said = ruling.about.text
   match ruling.verdict {
     :confirmed => "{said}: confirmed exactly."
-    :missed(miss) => "{said}: misses. {how_far(ruling.about.statement, miss)}."
+    :missed(miss) =>
+      "{said}: misses. {how_far(outcome.drawn.tower, ruling.about.statement, miss, places)}."
     :undecided if outcome.stopped is none => "{said}: undecided. It {needs(:too_much_work)}."
     :undecided => "{said}: undecided."
   }
 }
 
-fn how_far(statement: Statement, miss: Miss) -> Text {
-  gap = "about {miss.gap.size_text()}"
+fn how_far(tower: Tower, statement: Statement, miss: Miss, places: Places?) -> Text {
+  gap = "about {gap_size(tower, miss, places)}"
   match statement {
     :equal_lengths(_, _) => {
       way = if miss.gap.is_positive() { "long" } else { "short" }
-      "The first length is {size_clause(miss.first, "")}too {way} by {gap}"
+      "The first length is {size_clause(tower, miss, places, "")}too {way} by {gap}"
     }
     :equal_angles(_, _) => {
       way = if miss.gap.is_positive() { "wide" } else { "narrow" }
-      "The first angle is {size_clause(miss.first, " degrees")}too {way} by {gap} degrees"
+      "The first angle is {size_clause(tower, miss, places, " degrees")}too {way} by {gap} degrees"
     }
     :parallel(_, _) => "The lines are {gap} degrees from parallel"
     :perpendicular(_, _) => "The lines are {gap} degrees from a right angle"
@@ -161,13 +170,30 @@ fn how_far(statement: Statement, miss: Miss) -> Text {
   }
 }
 
+// A miss is never shown as zero, so one that would round to that keeps its six digits.
+fn gap_size(tower: Tower, miss: Miss, places: Places?) -> Text {
+  six_digits = miss.gap.size_text()
+  count = places else return six_digits
+  rounded = rounding.gap(tower, miss.comparison, count) catch TooMuchWork(_) { return six_digits }
+  if rounded.units.is_zero() { six_digits } else { rounded.size_text() }
+}
+
 // Returns words such as "about 60 degrees, which is ".
-fn size_clause(amount: Amount, unit: Str) -> Text {
-  match amount {
+fn size_clause(tower: Tower, miss: Miss, places: Places?, unit: Str) -> Text {
+  match miss.first {
     :zero => "0{unit}, which is "
-    :about(size) => "about {size.size_text()}{unit}, which is "
+    :about(size) => "about {first_size(tower, miss.comparison, size, places)}{unit}, which is "
     :too_much_work => ""
   }
+}
+
+fn first_size(tower: Tower, comparison: Comparison, size: Estimate, places: Places?) -> Text {
+  count = places else return size.size_text()
+  rounded = rounding.first_quantity(tower, comparison, count) catch TooMuchWork(_) {
+    return size.size_text()
+  }
+
+  rounded.size_text()
 }
 
 fn last_line(outcome: Outcome) -> Text {

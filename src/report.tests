@@ -1,3 +1,4 @@
+import big { Integer }
 import ./reader
 
 // ABC is an equilateral triangle, and D is C's mirror image. M is the middle of AB.
@@ -15,9 +16,9 @@ const figure_lines = """
   """
 
 // Returns what the report says of one claim.
-fn said_of(words: Str) -> Text {
+fn said_of(words: Str, places: Places? = none) -> Text {
   outcome = check.check(reader.read("{figure_lines}\nclaim {words}"))
-  ruling_line(outcome.rulings[0], outcome).trim_prefix("{words}: ")
+  ruling_line(outcome.rulings[0], outcome, places).trim_prefix("{words}: ")
 }
 
 test "true claims about angles are confirmed" {
@@ -86,7 +87,7 @@ test "a false claim about points and lines says how far it misses" {
 fn said_of_sliver(rise: Str, words: Str) -> Text {
   sheet = "given A = (0, 0)\ngiven B = (1, 0)\ngiven C = (1, {rise})\nclaim {words}"
   outcome = check.check(reader.read(sheet))
-  ruling_line(outcome.rulings[0], outcome).trim_prefix("{words}: ")
+  ruling_line(outcome.rulings[0], outcome, none).trim_prefix("{words}: ")
 }
 
 test "equal angles are confirmed, even if they're too thin to measure" {
@@ -103,4 +104,44 @@ test "a point that's too much work to write doesn't cost the verdict" {
   written = text(check.check(reader.read(sheet)), Style {})
   expect written.contains("  B is too much work to write in decimals, given\n")
   expect written.ends_with("\nCORRECT: every claim is exactly true in this figure.\n")
+}
+
+test "a miss that's exactly halfway is rounded, and one that's a hair less goes the other way" {
+  hair = "{"0".repeat(500)}1"
+  for (words, places, ending) in [
+    ("AB = 1.995", 2, "about 2.00, which is too long by about 0.01."),
+    ("AB = 1.985", 2, "too long by about 0.02."),
+    ("AB = 1.985{hair}", 2, "too long by about 0.01."),
+    ("AB = 2.015", 2, "too short by about 0.02."),
+    ("0.075 AB = 1", 1, "about 0.2, which is too short by about 0.9."),
+    ("angle BAC = 51.4285", 3, "about 60.000 degrees, which is too wide by about 8.572 degrees."),
+    ("angle BAC = 51.4285{hair}", 3, "too wide by about 8.571 degrees."),
+    ("1/8 angle BAC = angle ACM", 0, "about 8 degrees, which is too narrow by about 23 degrees."),
+  ] {
+    expect said_of(words, places).ends_with(ending)
+  }
+}
+
+test "a miss that would round to zero keeps its digits" {
+  expect said_of("CM = 1.7320508", 2)
+    == "misses. The first length is about 1.73, which is too long by about 7.56888 × 10^-9."
+  expect said_of("angle BAC = 60.4", 0)
+    == "misses. The first angle is about 60 degrees, which is too narrow by about 0.4 degrees."
+}
+
+test "a first quantity may round to zero, and one that's exactly zero isn't rounded" {
+  expect said_of("0.001 AB = 1", 2)
+    == "misses. The first length is about 0.00, which is too short by about 1.00."
+  expect said_of("AA = 1", 2) == "misses. The first length is 0, which is too short by about 1.00."
+}
+
+test "a miss that's too much work to round keeps its digits" {
+  // A real one, such as 10^6000 times an angle, takes many seconds to give up on.
+  outcome = check.check(reader.read("{figure_lines}\nclaim CM = 1"))
+  ruling = outcome.rulings[0]
+  :missed(miss) = ruling.verdict else panic("√3 isn't 1")
+  huge = Number.whole(Integer.from_int(1).shl(2_000_000))
+  hard = Miss { ..miss, comparison: :lengths(huge, Number.from_int(1)) }
+  expect how_far(outcome.drawn.tower, ruling.about.statement, hard, 2)
+    == "The first length is about 1.73205, which is too long by about 0.732051"
 }

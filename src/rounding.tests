@@ -36,3 +36,34 @@ test "a decimal with one place too many rounds by its last digit" (digits: i32, 
   expect decimals.size == places
   expect (whole + decimals).to_int() == Int(digits).sign() * ((Int(digits).abs() + 5) / 10)
 }
+
+test "two lengths' sum isn't taken for their gap" {
+  lengths = Comparison.lengths(Number.from_int(9), Number.from_int(1))
+  expect is_gap(Tower.new(), lengths, written("2"))
+  expect not is_gap(Tower.new(), lengths, written("4"))
+}
+
+test "a height that's exactly halfway is rounded, and one that's a hair less goes the other way" {
+  for (area, expected) in [("0.75", "0.2"), ("0.74{"9".repeat(500)}", "0.1")] {
+    height = Comparison.height(written(area).number(), Number.from_int(25))
+    expect gap(Tower.new(), height, 1).text() == expected
+  }
+}
+
+// Rounds to a whole number, with no work to spare for an exact calculation or for over 256 bits.
+fn round_with_little_work(value: Ratio) -> Int? {
+  round(
+    0,
+    bits => {
+      if bits > 256 { fail TooMuchWork {} }
+      scaled = value.of(Integer.from_int(1).shl(bits), :floor)
+      Bounds { low: scaled.sub_int(1), high: scaled.add_int(1) }
+    },
+    _ => fail TooMuchWork {},
+  ).to_int()
+}
+
+test "if the exact calculation is too much work, bounds go as far as they can" {
+  expect round_with_little_work(written("2.4{"9".repeat(60)}")) == 2
+  expect round_with_little_work(written("2.5")) == 3
+}

@@ -13,7 +13,7 @@ pub type Comparison =
 pub type Verdict = confirmed | missed(Miss) | undecided
 
 // `gap` is the first quantity less the second.
-pub data Miss { gap: Estimate, first: Amount }
+pub data Miss { comparison: Comparison, gap: Estimate, first: Amount }
 
 pub type Amount = zero | about(Estimate) | too_much_work
 
@@ -62,7 +62,7 @@ pub fn judge(tower: Tower, comparison: Comparison) -> Verdict {
 
     gap = estimate.sharpen(bits => gap_bounds(tower, comparison, bits))
     first = measure_first(tower, comparison) catch TooMuchWork(_) { Amount.too_much_work }
-    Verdict.missed(Miss { gap, first })
+    Verdict.missed(Miss { comparison, gap, first })
   } catch TooMuchWork(_) {
     :undecided
   }
@@ -85,7 +85,7 @@ fn is_shown_equal(tower: Tower, comparison: Comparison) -> Bool {
   }
 }
 
-fn gap_bounds(tower: Tower, comparison: Comparison, bits: Size) -> Bounds {
+pub fn gap_bounds(tower: Tower, comparison: Comparison, bits: Size) -> Bounds {
   match comparison {
     :lengths(first, second) =>
       difference(tower.root_bounds(first, bits), tower.root_bounds(second, bits))
