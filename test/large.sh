@@ -17,6 +17,8 @@ point P$((n + 1)) where c$n meets c, not P$((n - 1))"
 } > long
 "$PROGRAM" long > out
 grep -qF 'P3000 = (1, 0), exactly the same point as P0' out
+"$PROGRAM" --places 0 long > out
+grep -qF 'P2998 = (-1, -1), exactly the same point as P4' out
 
 # Each round mirrors K in the line from O to the last point, which doubles an angle. That needs no
 # root, but the digits double too, so the checker has to give up.
@@ -35,6 +37,10 @@ code=0
 "$PROGRAM" growing > out || code=$?
 test "$code" = 3
 grep -q '^UNDECIDED: line [0-9]* needs more arithmetic' out
+code=0
+"$PROGRAM" --places 12 growing > rounded || code=$?
+test "$code" = 3
+test "$(tail -n 1 rounded)" = "$(tail -n 1 out)"
 
 # A problem with 500 figures, and a method with a free radius, which makes 2,500 tries.
 {

@@ -12,7 +12,7 @@ import re
 import subprocess
 import sys
 from collections import Counter
-from decimal import Decimal, getcontext, localcontext
+from decimal import ROUND_HALF_UP, Decimal, getcontext, localcontext
 from fractions import Fraction
 from itertools import combinations, pairwise
 from tempfile import NamedTemporaryFile
@@ -281,8 +281,17 @@ def claims(rng, figure):
         yield kind, every_kind_of_claim(figure, *nearest)[kind]
 
 
-def number(text):
-    return float(text.replace(" × 10^", "e"))
+def to_places(exact, places):
+    rounded = Decimal(exact).quantize(Decimal(10) ** -places, ROUND_HALF_UP)
+    return f"{rounded or abs(rounded):f}"
+
+
+def shows(text, exact, places):
+    """Says whether the text is the number. One that's halfway has to round away from zero."""
+    if places is None:
+        shown = float(text.replace(" × 10^", "e"))
+        return math.isclose(shown, exact, rel_tol=1e-5, abs_tol=1e-100)
+    return text == to_places(exact * (1 + TINY), places)
 
 
 def run_program(lines, *options):
@@ -293,27 +302,36 @@ def run_program(lines, *options):
     return run, f"{sheet}\n{run.stdout}{run.stderr}"
 
 
-def check_points(points, report, context):
+def check_points(points, places, report, context):
     listed = re.findall(r"^  (P\d+) = \((.*), (.*)\)(?:, given)?(?:, .* as (.*))?$", report, re.M)
     assert [name for name, *_ in listed] == list(points), context
     for name, x, y, twin in listed:
         first = next(other for other in points if distance(points[other], points[name]) < TINY)
         assert (twin or name) == first, context
         for shown, exact in zip((x, y), points[name]):
-            assert math.isclose(number(shown), exact, rel_tol=1e-5, abs_tol=1e-100), context
+            assert shows(shown, exact, places), context
 
 
-def check_claim(claim, said, context):
+def check_claim(claim, places, said, context):
     context = f"{claim.text}: {claim.miss} {[float(size) for size in claim.sizes]}\n{context}"
     if abs(claim.gap) < TINY:
         assert said == f"  {claim.text}: confirmed exactly.", context
         return
 
-    patterns = ["(0)" if size < TINY else "about (.*?)" for size in claim.sizes]
+    patterns = ["0" if size < TINY else "about (.*?)" for size in claim.sizes]
     shown = re.fullmatch(rf"  {claim.text}: misses\. {claim.miss.format(*patterns)}\.", said)
     assert shown, context
-    for text, exact in zip(shown.groups(), claim.sizes):
-        assert math.isclose(number(text), exact, rel_tol=1e-5, abs_tol=1e-100), context
+    *first, gap = shown.groups()
+    assert all(shows(text, claim.sizes[0], places) for text in first), context
+    assert shows(gap, abs(claim.gap), None if vanishes(claim.gap, places) else places), context
+
+
+def vanishes(gap, places):
+    return places is not None and shows(to_places(0, places), gap, places)
+
+
+def is_halfway(size, places):
+    return to_places(size - TINY, places) != to_places(size + TINY, places)
 
 
 def check_refusal(reason, steps):
@@ -322,22 +340,33 @@ def check_refusal(reason, steps):
     assert (run.returncode, run.stdout, run.stderr) == expected, f"{reason}\n{context}"
 
 
+def check_report(figure, expected, places):
+    options = [] if places is None else ["--places", str(places)]
+    lines = figure.steps + [f"claim {claim.text}" for claim in expected]
+    run, context = run_program(lines, *options)
+    assert run.returncode == 1, context
+    points, rulings, last_line = run.stdout.split("\n\n")
+    check_points(figure.points, places, points, context)
+    for claim, said in zip(expected, rulings.splitlines()[1:], strict=True):
+        check_claim(claim, places, said, context)
+    misses = sum(abs(claim.gap) >= TINY for claim in expected)
+    assert last_line == f"NOT CORRECT: {misses} of {len(expected)} claims missed.\n", context
+
+
 def compare(seed, tried):
     rng = random.Random(seed)
     figure = Figure(rng, size=20)
     expected = list(claims(rng, figure))
-    run, context = run_program(figure.steps + [f"claim {claim.text}" for _, claim in expected])
-    assert run.returncode == 1, context
-    points, rulings, last_line = run.stdout.split("\n\n")
-    check_points(figure.points, points, context)
+    places = seed % 13
+    for asked in None, places:
+        check_report(figure, [claim for _, claim in expected], asked)
     tried.update(("choice", choice) for choice in figure.choices)
     tried["depth", max(figure.depths.values())] += 1
 
-    for (kind, claim), said in zip(expected, rulings.splitlines()[1:], strict=True):
-        check_claim(claim, said, context)
+    for kind, claim in expected:
         tried["true" if abs(claim.gap) < TINY else "false", kind] += 1
-    misses = sum(abs(claim.gap) >= TINY for _, claim in expected)
-    assert last_line == f"NOT CORRECT: {misses} of {len(expected)} claims missed.\n", context
+        tried["rounding", "halfway"] += is_halfway(claim.gap, places)
+        tried["rounding", "to zero"] += abs(claim.gap) >= TINY and vanishes(claim.gap, places)
 
     if figure.refusals:
         reason = min(figure.refusals, key=lambda reason: tried["refusal", reason])
@@ -470,6 +499,7 @@ def main(count=40):
     kinds = Counter(kind for kind, _ in tried)
     assert kinds["choice"] == 7 and kinds["refusal"] == 7 and tried["depth", MAX_NESTING], tried
     assert kinds["true"] == kinds["false"] == 13 and kinds["worst"] == 3, tried
+    assert tried["rounding", "halfway"] and tried["rounding", "to zero"], tried
 
 
 if __name__ == "__main__":
