@@ -19,11 +19,19 @@ pub data Style { notation: Notation = :decimals, places: Places? = none }
 
 // The report on a worksheet with one try in all.
 pub fn text(outcome: Outcome, style: Style) -> Text {
+  // The style has no say in the last line.
+  claim any last_line(of) returned line { identical(of, outcome) and result.ends_with("{line}\n") }
+
   "{sections(outcome, style)}{last_line(outcome)}\n"
 }
 
 // The report on a worksheet with several tries.
 pub fn survey_text(survey: Survey, style: Style) -> Text {
+  // The style has no say in the last line.
+  claim any survey_last_line(grade, number) returned line {
+    grade == survey.grade() and number == survey.worst_figure() + 1 and result.ends_with("{line}\n")
+  }
+
   var summary = ""
   for index, trial in survey.figures { summary.add("Figure {index + 1}: {result_words(trial)}.\n") }
 
@@ -172,6 +180,11 @@ fn how_far(tower: Tower, statement: Statement, miss: Miss, places: Places?) -> T
 
 // A miss is never shown as zero, so one that would round to that keeps its six digits.
 fn gap_size(tower: Tower, miss: Miss, places: Places?) -> Text {
+  claim Estimate.size_text(miss.gap) returned result
+    or any rounding.Rounded.size_text(rounded) returned written {
+      written == result and rounded.units.value() != 0
+    }
+
   six_digits = miss.gap.size_text()
   count = places else return six_digits
   rounded = rounding.gap(tower, miss.comparison, count) catch TooMuchWork(_) { return six_digits }

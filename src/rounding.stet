@@ -2,7 +2,7 @@
 // that's exactly halfway, which takes an exact calculation.
 import big { Integer }
 import ./angle { Angle }
-import ./arithmetic { Bounds, Number, TooMuchWork }
+import ./arithmetic { Arithmetic, Bounds, Number, TooMuchWork }
 import ./ratio { Ratio }
 import ./tower { Tower }
 import ./verdict { Comparison }
@@ -25,6 +25,21 @@ pub fn Rounded.size_text(self) -> Text {
 }
 
 pub fn coordinate(tower: Tower, number: Number, places: Places) -> Rounded {
+  // All that's within some bounds on the number rounds to the result. Or else the number is exactly
+  // half a unit nearer to zero, or the work ran out on finding that out.
+  claim if succeeds {
+    result.places == places
+      and (Ratio.number failed _
+        or any Arithmetic.bounds(radicands, enclosed, bits) returned bounds {
+          radicands == tower.radicands
+            and enclosed == number
+            and all_round_to(result.units, places, bounds, bits)
+        }
+        or any Ratio.number(value) returned exact {
+          exact == number and is_half_inside(result.units, places, value)
+        })
+  }
+
   units = round(places, bits => tower.bounds(number, bits), value => value.number() == number)
   Rounded { units, places }
 }
@@ -43,6 +58,21 @@ pub fn first_quantity(tower: Tower, comparison: Comparison, places: Places) -> R
 
 // Rounds the first quantity less the second.
 pub fn gap(tower: Tower, comparison: Comparison, places: Places) -> Rounded {
+  // All that's within some bounds on the gap rounds to the result, unless it may be exactly
+  // halfway.
+  claim if succeeds {
+    result.places == places
+      and (is_gap failed _
+        or any verdict.gap_bounds(roots, compared, bits) returned bounds {
+          roots == tower
+            and compared == comparison
+            and all_round_to(result.units, places, bounds, bits)
+        }
+        or any is_gap(roots, compared, value) returned true {
+          roots == tower and compared == comparison and is_half_inside(result.units, places, value)
+        })
+  }
+
   units = round(
     places,
     bits => verdict.gap_bounds(tower, comparison, bits),
@@ -67,6 +97,25 @@ fn is_gap(tower: Tower, comparison: Comparison, value: Ratio) -> Bool {
   }
 }
 
+spec fn all_round_to(units: Integer, places: Places, bounds: Bounds, bits: Size) -> Bool {
+  is_nearest(units.value(), places, bounds.low.value(), bits)
+    and is_nearest(units.value(), places, bounds.high.value(), bits)
+}
+
+// Says whether scaled / 2^bits rounds to `units`, with halfway going away from zero.
+spec fn is_nearest(units: Int, places: Places, scaled: Int, bits: Size) -> Bool {
+  doubled = 2 * scaled * big.power(10, places)
+  (below, above) = ((2 * units - 1) * big.power(2, bits), (2 * units + 1) * big.power(2, bits))
+  below < doubled < above or (doubled == below and units > 0) or (doubled == above and units < 0)
+}
+
+// Says whether the value is half a unit nearer to zero than `units` is.
+spec fn is_half_inside(units: Integer, places: Places, value: Ratio) -> Bool {
+  units.value() != 0
+    and value.denominator.value() == 2 * big.power(10, places)
+    and value.numerator.value() == 2 * units.value() + if units.value() < 0 { 1 } else { -1 }
+}
+
 // Returns the nearest count of units. Halfway rounds away from zero.
 fn round(
   places: Places,
@@ -74,7 +123,7 @@ fn round(
   is_exactly: fn(Ratio) -> Bool fails TooMuchWork,
 ) -> Integer {
   (low, high) = narrow(places, 1, enclose)
-  if low == high { return low }
+  if low.compare(high) == 0 { return low }
 
   halfway = Ratio { numerator: low.add(high), denominator: units_in_one(places).mul_int(2) }
   away_from_zero = if low.negative { low } else { high }
@@ -92,10 +141,15 @@ fn narrow(
   spread: Size,
   enclose: fn(Size) -> Bounds fails TooMuchWork,
 ) -> (Integer, Integer) {
+  claim if succeeds { 0 <= result.1.value() - result.0.value() <= spread }
+
   var bits: Size = 64
   loop {
     bounds = enclose(bits)
     (low, high) = (nearest(bounds.low, bits, places), nearest(bounds.high, bits, places))
+    prove bounds.low.value() * big.power(10, places) <= bounds.high.value() * big.power(10, places)
+    prove low.value() <= high.value()
+    prove if low.value() == high.value() { all_round_to(low, places, bounds, bits) }
     if high.compare(low.add_int(spread)) <= 0 { return (low, high) }
     bits *= 2
   }
@@ -103,6 +157,8 @@ fn narrow(
 
 // Rounds scaled / 2^bits to units.
 fn nearest(scaled: Integer, bits: Size, places: Places) -> Integer {
+  claim is_nearest(result.value(), places, scaled.value(), bits)
+
   Ratio { numerator: scaled, denominator: Integer.from_int(1).shl(bits) }.of(
     units_in_one(places),
     :half_up,

@@ -38,6 +38,9 @@ pub fn judge(tower: Tower, comparison: Comparison) -> Verdict {
   // Those bounds are on the first quantity less the second.
   claim if result is :missed(miss) { is_gap(tower, comparison, miss.gap.bits, miss.gap.bounds) }
 
+  // A miss keeps the quantities that were judged, for the report to round.
+  claim if result is :missed(miss) { miss.comparison == comparison }
+
   // The size that's shown beside them is the first quantity's.
   claim if result is :missed(miss) and miss.first is :about(size) {
     is_first(tower, comparison, size.bits, size.bounds)
