@@ -28,6 +28,27 @@ The report lists the points, says which are exactly the same point, and then jud
 | 3 | Undecided: roots nest more than 6 deep, or the arithmetic is too much. It may still be right. |
 | 4 | The report couldn't be written. |
 
+## Rounding for a ruler
+`--places N`, with N from 0 to 12, rounds each coordinate, each free radius and each number after
+`about` to N decimal places. `tmp/main --places 2 examples/durer.txt` prints:
+
+    Points, to 2 places:
+      A = (0.00, 0.00), given
+      B = (1.00, 0.00), given
+      F = (0.50, 0.87)
+      ...
+
+    Claims:
+      DE = AB: confirmed exactly.
+      angle ABC = 108: misses. The first angle is about 108.37 degrees, which is too wide by about 0.37 degrees.
+
+    NOT CORRECT: 1 of 2 claims missed.
+
+A number is rounded from its true value, and halfway goes away from zero. With `--formulas` too, the
+coordinates stay exact. Claims are judged exactly as before, so one can miss by too little for the
+last place to show. That gap keeps its six digits, as in `too long by about 7.56888 × 10^-9`, and is
+never written as `0.00`.
+
 ## Writing a worksheet
 Write one step or claim on each line. `#` starts a comment.
 
@@ -139,12 +160,18 @@ src/arithmetic.py, which gives every number one exact form. No float is used in 
 - A point is matched to an earlier one just when their coordinates have the same exact forms.
 - Of two crossings, neither is taken unless the worksheet makes a choice, and comparing the two by
   that choice finds no tie. `not A` only chooses between them if the other one is exactly A.
+- `--places` has no say in the report's last line or in the exit code. A miss's gap is never written
+  from a number that was rounded to zero.
+- Rounding a coordinate or a gap gives what both of its bounds round to, or else goes away from zero
+  from a value that exact calculation found to be halfway. This says nothing of a number for which
+  that calculation ran out of work.
 
 **The proofs stop at Python's answers, and at the geometry. These are only tested:**
 - The arithmetic itself, including that equal numbers have the same form, and that bounds hold.
 - Where curves cross, which steps are impossible, which crossing the other choices mean, and which
   quantities a claim compares.
-- The exact comparison of angles.
+- The exact comparison of angles, and the calculation that finds a gap to be exactly halfway.
+- That the report rounds the right quantities, to the places that were asked for.
 - That the geometry turns a pick's fractions into a point or a radius that obeys its words, that picks
   are spread as described, and that a child's steps don't change the problem's picks.
 - Reading a worksheet, including that a child can't reuse a name, and the report's words and digits.
@@ -152,8 +179,8 @@ src/arithmetic.py, which gives every number one exact form. No float is used in 
   1,000 with 20 points did, but 7 of 500 with 30 points ran out of work on a step or a claim.
 
 The tests include the regular 17-gon, and 40 random 20-point constructions that are compared with
-separate 400-digit geometry, on every kind of choice, claim and impossible step. So are 40 random
-problems with three figures each, and 40 more figures get free choices. To try more, run
-`PROGRAM=tmp/main test/model.py 1000`.
+separate 400-digit geometry, on every kind of choice, claim and impossible step, with and without
+`--places`. So are 40 random problems with three figures each, without it, and 40 more figures get
+free choices. To try more, run `PROGRAM=tmp/main test/model.py 1000`.
 
 **Checked as it runs:** Python's answers fit their types, and no lower bound is above its upper one.
