@@ -130,57 +130,63 @@ shows the first try that had it, with its free points and radii marked `free`.
 Stet does the geometry and the judging. Python's `fractions` and `math.isqrt` do the arithmetic, in
 src/arithmetic.py, which gives every number one exact form. No float is used in either.
 
-**Proved,** whatever the Python answers, for a run that ends without a crash:
-- Two lengths are confirmed just when their squares have the same exact form. Two angles are confirmed
-  only when the exact comparison of angles says so, and always once it has. A point's height above a
-  line is confirmed to be zero just when the exact form of the area under it is.
-- A claim misses only when the bounds on its two quantities have no value in common. The gap's bounds
-  are on the first quantity less the second, and leave out zero. So equal lengths and equal angles are
-  never marked wrong, as long as Python's bounds hold.
-- The bounds on a multiple of an angle are rounded outward, and a number gets a sign only from bounds
-  on it that leave out zero.
-- No root nests more than 6 deep. One is refused as too deep only if the search for it among the
-  earlier roots finds nothing, and it has a root inside it that's 6 deep.
-- If a step needs a root that's too deep, that try is undecided, and so is each of its claims. A step
-  that's found to be impossible is never passed over, and claims are judged only once every step has
-  been carried out.
-- In a finished figure, a claim is undecided only if the work runs out on finding its two quantities,
-  or on measuring the gap between them. Angles that may be equal get their exact comparison first.
-- Every claim gets its own verdict. A try is correct just when it has claims and all are confirmed,
-  and not correct just when one misses.
+**Proved,** for a run that ends without a crash. These rules are about how results are judged and
+passed on. They all rely on the reading, the geometry and the arithmetic, which are only tested.
+
+Claims:
+- A claim is confirmed only by exact calculation, never by matching decimals. One that exact
+  calculation finds true is always confirmed.
+- A claim misses only when the two things that it compares have been measured closely enough to tell
+  them apart. The gap is the first less the second, and is never zero.
+- In a finished figure, a claim is undecided only if the work runs out on it. Even then, angles that
+  may be equal are compared exactly first.
+- Every claim gets its own verdict, unless a step or a claim can't be done, which stops the whole try.
+  A try is correct just when it has claims and all are confirmed, and not correct just when one misses.
+
+Steps:
+- Claims are judged only once every step has been carried out. A step that's found to be impossible is
+  never passed over.
+- No root nests more than 6 deep, and a step is called too deep only if it needs a new root that would.
+  That try is then undecided, and so is each of its claims.
+- Where curves meet twice, a point is taken only if the worksheet makes a choice and no tie is found.
+  `not A` never gives A, and only chooses between two crossings if the other one is exactly A.
+- Two points count as the same just when their exact coordinates are the same.
+- No step moves or removes an earlier point, and a free point is never on top of one.
+- The pick for `between` is a fraction between 0 and 1, the one for `off` isn't 0, and the one for
+  `over` is more than the multiple of AB that's written.
+
+Problems and results:
 - Every figure is tried, five times if there's a free choice, with each given point at that figure's
-  place. A method is correct only if every one of those tries is. It takes the worst try's result, so
-  a miss in any try counts.
-- The exit code is that result's, or 4 if the report is lost. A file that can't be read, or a line
-  that's refused, gives 2.
-- Each step and claim that's found in the problem gets its place in what's checked, ahead of the
-  child's. Only the problem gives points, and no step moves or removes an earlier point.
-- A free point is never on top of an earlier one. The fraction that places it is between 0 and 1 for
-  `between`, and isn't 0 for `off`. The multiple of AB for `over` is more than the one that's written.
-- A point is matched to an earlier one just when their coordinates have the same exact forms.
-- Of two crossings, neither is taken unless the worksheet makes a choice, and comparing the two by
-  that choice finds no tie. `not A` only chooses between them if the other one is exactly A.
-- `--places` has no say in the report's last line or in the exit code. A miss's gap is never written
-  from a number that was rounded to zero.
-- Rounding a coordinate or a gap gives what both of its bounds round to, or else goes away from zero
-  from a value that exact calculation found to be halfway. This says nothing of a number for which
-  that calculation ran out of work.
+  place. A method takes its worst try's result, so it's correct only if every try is.
+- With `--problem`, none of the steps and claims found in the problem is dropped. Its steps come before
+  the child's, and the child can't give a point.
+- The exit code is the result's, or 4 if the report is lost. A file that can't be read, or a line that
+  can't be understood, gives 2.
+- `--places` has no say in the report's last line or in the exit code, and never rounds a miss's gap
+  to zero.
+- `--places` rounds a coordinate or a gap to the nearest, and halfway goes away from zero. This leaves
+  out a number that's too much work to tell from halfway.
 
-**The proofs stop at Python's answers, and at the geometry. These are only tested:**
-- The arithmetic itself, including that equal numbers have the same form, and that bounds hold.
-- Where curves cross, which steps are impossible, which crossing the other choices mean, and which
-  quantities a claim compares.
-- The exact comparison of angles, and the calculation that finds a gap to be exactly halfway.
-- That the report rounds the right quantities, to the places that were asked for.
-- That the geometry turns a pick's fractions into a point or a radius that obeys its words, that picks
-  are spread as described, and that a child's steps don't change the problem's picks.
-- Reading a worksheet, including that a child can't reuse a name, and the report's words and digits.
-- That a modest figure gets an answer. Nothing guarantees it: of random figures within the depth, all
-  1,000 with 20 points did, but 7 of 500 with 30 points ran out of work on a step or a claim.
+**Only tested:**
+- Reading a worksheet: that each line is taken to mean what it says, and that a child can't reuse a
+  name.
+- The geometry: where curves cross, which steps are impossible, and which lengths or angles a claim
+  compares. Also which crossing is `upper`, `nearer to A` and so on, and when that's a tie.
+- The arithmetic: that numbers have the same exact form just when they're equal, that measurements
+  are as close as they say, and that a root isn't called new when earlier ones can write it. Also the
+  exact comparison of angles, and finding that a gap is exactly halfway.
+- Free choices: that a pick becomes a point or a radius that obeys its words, that picks are spread as
+  described, and that a child's steps don't change the problem's picks.
+- The report: its words and digits, including the last line's and `exactly the same point`, and that
+  it rounds the right numbers to the places that were asked for.
+- That a modest figure gets an answer, and soon. Nothing guarantees either. Of random figures within
+  the depth, all 1,000 with 20 points got one, but 7 of 500 with 30 points ran out of work on a step
+  or a claim. Dozens of free radii can take minutes.
 
-The tests include the regular 17-gon, and 40 random 20-point constructions that are compared with
-separate 400-digit geometry, on every kind of choice, claim and impossible step, with and without
-`--places`. So are 40 random problems with three figures each, without it, and 40 more figures get
-free choices. To try more, run `PROGRAM=tmp/main test/model.py 1000`.
+The tests include the regular 17-gon. They compare 40 random 20-point constructions with separate
+400-digit geometry, on every kind of choice, claim and impossible step, with and without `--places`.
+They compare 40 random problems of three figures each in the same way, without `--places`, and try
+free choices in 40 more figures. To try more, run `PROGRAM=tmp/main test/model.py 1000`.
 
-**Checked as it runs:** Python's answers fit their types, and no lower bound is above its upper one.
+**Checked as it runs:** Python's answers fit their types, and no measurement's lower bound is above
+its upper one.
