@@ -651,3 +651,69 @@ test "free radii are rounded, even with formulas or in a try that can't be done"
     expect run.stdout.contains("  c has radius 0.83, free\n  e has radius 42.51, free\n")
   })
 }
+
+test "a claim that's false only when two free points are close together misses" with scenarios {
+  input = """
+    # The figure is tiny so that the rounded report is the same for any picks that miss.
+    given O = (0, 0)
+    given A = (0.05, 0)
+    given B = (0.04, 0)
+    circle c center O through A
+    point P anywhere on c
+    point Q anywhere on c
+    line PQ
+    circle d center P radius OB
+    point X where PQ meets d, nearer to Q
+    claim angle PXQ = 180
+    """
+
+  stdout = """
+    Figure 1: misses.
+
+    Points, to 0 places:
+      O = (0, 0), given
+      A = (0, 0), given
+      B = (0, 0), given
+      P = (0, 0), free
+      Q = (0, 0), free
+      X = (0, 0)
+
+    Claims:
+      angle PXQ = 180: misses. The first angle is 0 degrees, which is too narrow by about 180 degrees.
+
+    NOT CORRECT: the method misses in figure 1.
+
+    """
+
+  with_tool(() => {
+    expect run_command("--places 0", input: input) == CommandResult { exit_code: 1, stdout }
+  })
+}
+
+const one_figure_confirmed = """
+  Figure 1: confirmed exactly.
+
+  CORRECT: every claim is exactly true in every figure tried.
+
+  """
+
+test "what holds however free points are paired is confirmed" with scenarios {
+  input = """
+    given O = (0, 0)
+    given A = (5, 0)
+    given B = (-5, 0)
+    circle c center O through A
+    point P anywhere on c
+    point Q anywhere on c
+    point R anywhere between P and Q
+    point S anywhere off PQ
+    claim angle APB = angle AQB
+    claim angle OPQ = angle OQP
+    claim angle PRQ = 180
+    claim angle SPR = angle SPQ
+    """
+
+  with_tool(() => {
+    expect run_command("", input: input) == CommandResult { stdout: one_figure_confirmed }
+  })
+}
