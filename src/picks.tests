@@ -1,4 +1,7 @@
+import ./figure
 import ./geometry { cross, distance_squared, dot }
+import ./reader
+import ./worksheet { Try, Worksheet }
 
 fn at(x: Int, y: Int) -> Point { Point { x: Number.from_int(x), y: Number.from_int(y) } }
 
@@ -135,4 +138,100 @@ test "a free radius steps around earlier points and radii that are just its size
       around.radii_squared.push(squared)
     }
   }
+}
+
+table Kind | is_point: Bool | words: Str {
+  between  | true           | "anywhere between A and B"
+  off      | true           | "anywhere off AB"
+  on       | true           | "anywhere on c"
+  radius   | false          | "center A any radius"
+  over     | false          | "center B any radius over AB"
+}
+
+// Returns a worksheet with these free choices, of which the first few are the problem's.
+fn sheet_with(kinds: [Kind], in_problem: Size) -> Worksheet {
+  var problem = "given A = (0, 0)\ngiven B = (1, 0)\ncircle c center A through B\nclaim A = A\n"
+  var method = ""
+  for index, kind in kinds {
+    step = "{if kind.is_point { "point P" } else { "circle c" }}{index} {kind.words}\n"
+    if index < in_problem { problem.add(step) } else { method.add(step) }
+  }
+
+  reader.read_with_problem(problem, method)
+}
+
+// Tells from a point's place, in a figure of `sheet_with`, which band it's in.
+fn band_at(kind: Kind, point: Point) -> Size {
+  tower = Tower.new()
+  (measure, spans) = match kind {
+    :between => (point.x, Band.all.map(band => band.share))
+    :off => (point.y, Band.all.map(band => band.aside))
+    else => (
+      tower.divide(point.y, point.x.plus(Number.from_int(1))),
+      Band.all.map(band => band.half_tangent),
+    )
+  }
+
+  thousandths = tower.multiply(measure, Number.from_int(1000))
+  for band, limits in spans {
+    if tower.sign(thousandths.minus(Number.from_int(limits.low))) == :positive
+        and tower.sign(thousandths.minus(Number.from_int(limits.high))) == :negative {
+      return band
+    }
+  }
+
+  panic("the point is in no band")
+}
+
+fn expect_every_pair(kinds: [Kind], in_problem: Size) {
+  sheet = sheet_with(kinds, in_problem)
+  points = kinds.filter(kind => kind.is_point)
+  var tries = List<List<Size>>()
+  for number in 0..sheet.tries_per_figure() {
+    drawn = figure.draw(sheet.steps, Try { number }).0
+    var bands = List<Size>()
+    for index, kind in points { bands.push(band_at(kind, drawn.marks[2 + index].position)) }
+    tries.push(bands)
+  }
+
+  for later in 0..min(points.size, 6) {
+    for earlier in 0..later {
+      expect Set.of(tries.map(bands => (bands[earlier], bands[later]))).size == 25
+    }
+  }
+}
+
+type Kinds = List<Kind> where it.size <= 12
+
+test "every two of the first six free points are tried in all 25 pairs of bands" (
+  kinds: Kinds,
+  in_problem: u8,
+) {
+  set_time_limit(120s)
+  expect_every_pair(kinds, Int(in_problem) % (kinds.size + 1))
+}
+
+test "free radii don't count toward the six free points that are paired" {
+  points = [Kind.on, :off, :between, :between, :on, :off]
+  expect_every_pair(points.flat_map(point => [Kind.radius, :over, point]), 7)
+}
+
+// If these moved, a method that's known to miss could come to pass.
+test "the first five tries keep their free points and radii" {
+  sheet = sheet_with([:on, :radius, :between, :off, :over, :on, :between, :off, :on], 2)
+  var picked = List<Text>()
+  for number in 0..5 {
+    drawn = figure.draw(sheet.steps, Try { number }).0
+    numbers = drawn.marks[2..].map(mark => mark.position.x)
+      + drawn.free_circles.map(name => drawn.circle(name).radius_squared)
+    picked.push(numbers.map(exact => estimate.decimal(drawn.tower, exact)).join(" "))
+  }
+
+  expect picked == [
+    "0.968324 0.09421 0.8619 -0.916091 0.772164 0.203616 -0.525882 375.281 24.2268",
+    "-0.149476 0.534838 0.0205681 0.0392391 0.0581506 1.8392 0.970974 1.45044 1.02337",
+    "0.647154 0.979392 -1.18903 0.946652 0.910391 0.633682 -0.981419 0.411726 2.00306",
+    "-0.965439 0.803729 0.437806 0.572173 0.489037 2.9686 -0.0130836 0.896228 563.913",
+    "-0.554578 0.199215 1.42801 -0.670162 0.213537 -1.11893 0.54118 0.000219262 3.42053",
+  ]
 }
