@@ -20,6 +20,7 @@
 9. A free choice always obeys its words, so no method is marked wrong for a pick that it ruled out.
 10. `--places` changes no verdict, no last line and no exit code of a check, and a report without it
     isn't touched by it.
+11. A figure's first five tries keep their picks, so a method that misses in one of them always does.
 
 ## Other rules
 - A line, and so a comment, ends at any of Unicode's line breaks, such as a lone CR.
@@ -38,6 +39,8 @@
   ignored, unless it's a `not` that rules that point out.
 - `between A and B` leaves out A and B, `off AB` leaves out the whole line, and `over` leaves out
   the length that it names.
+- In the 25 later tries, free radii are picked afresh, and their bands go together only as they do in
+  the first five.
 - A step that can't be done stops its try, with no verdict, and so does a claim about the direction
   from a point to itself.
 - If any step of a try is too deep, all of that try's claims are undecided.

@@ -98,7 +98,11 @@ The factor is optional, and AB needn't be drawn, but A and B have to differ.
 With free choices, each figure gets five tries. What a choice allows is cut into five bands, and each
 try takes another one, in an order that changes from one choice to the next.
 
-| Choice | Its five picks |
+With two or more free points, 25 more tries follow, which makes 30 for each figure. They put every two
+of the first six free points, counting the problem's first, in all 25 pairs of their bands. Free radii
+don't count toward those six, and add no tries.
+
+| Choice | Its five bands |
 |-|-|
 | `between A and B` | From 1% to 99% of the way, with one in the first tenth and one in the last. |
 | `off AB` | Three on one side and two on the other, from 0.02 to 8 times AB away from the line. Some are beside the segment, and some are beyond each end. |
@@ -109,11 +113,14 @@ try takes another one, in an order that changes from one choice to the next.
 Within its band, a pick is a fraction from a generator with a fixed seed, so it's exact and the same on
 every run. Each fraction of a try has its own prime denominator above 1,000, which keeps the picks
 from matching each other or a plain fraction. A pick is made again if it would put a point on an
-earlier one, or a circle through one, or repeat a radius. It depends only on the steps above it, so a
-child can't move the problem's points.
+earlier one, or a circle through one, or repeat a radius. It depends only on the try and the steps
+above it, so a child can't move the problem's points.
 
-Five tries are a sample. They don't try every combination of several choices, and a method that fails
-only in a narrow range can pass.
+The tries are a sample. A wrong method can still pass if it fails only:
+- in a narrow range, or in a gap between the bands. Two free points on a circle are never 36° apart,
+  for one.
+- for some combination of three or more free choices.
+- for some pair of bands where one choice is a free radius, or a free point after the sixth.
 
 ## The report on several tries
 Each try is judged by itself, and a figure takes its worst result. From the worst, these are `misses`,
@@ -156,8 +163,9 @@ Steps:
   `over` is more than the multiple of AB that's written.
 
 Problems and results:
-- Every figure is tried, five times if there's a free choice, with each given point at that figure's
-  place. A method takes its worst try's result, so it's correct only if every try is.
+- Every figure is tried, with each given point at that figure's place. It's tried five times if there's
+  a free choice, and 30 times if there are two or more free points. A method takes its worst try's
+  result, so it's correct only if every try is.
 - With `--problem`, none of the steps and claims found in the problem is dropped. Its steps come before
   the child's, and the child can't give a point.
 - The exit code is the result's, or 4 if the report is lost. A file that can't be read, or a line that
@@ -175,8 +183,8 @@ Problems and results:
 - The arithmetic: that numbers have the same exact form just when they're equal, that measurements
   are as close as they say, and that a root isn't called new when earlier ones can write it. Also the
   exact comparison of angles, and finding that a gap is exactly halfway.
-- Free choices: that a pick becomes a point or a radius that obeys its words, that picks are spread as
-  described, and that a child's steps don't change the problem's picks.
+- Free choices: that a pick becomes a point or a radius that obeys its words, that picks are spread and
+  paired as described, and that a child's steps don't change the problem's picks.
 - The report: its words and digits, including the last line's and `exactly the same point`, and that
   it rounds the right numbers to the places that were asked for.
 - That a modest figure gets an answer, and soon. Nothing guarantees either. Of random figures within

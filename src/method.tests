@@ -55,7 +55,7 @@ fn grade_of(lines: Str) -> Grade { survey(reader.read(round_start + lines)).grad
 fn grades_of(lines: Str) -> List<Grade> {
   sheet = reader.read(round_start + lines)
   var grades = List<Grade>()
-  for number in 0..worksheet.free_tries { grades.push(run(sheet, Try { number }).grade()) }
+  for number in 0..sheet.tries_per_figure() { grades.push(run(sheet, Try { number }).grade()) }
   grades
 }
 
@@ -129,7 +129,7 @@ fn midpoint_grades(length: Str, first_radius: Str, second_radius: Str) -> Set<Gr
     claim M is the midpoint of AB
     """)
 
-  Set.of(List.filled_by(worksheet.free_tries, number => run(sheet, Try { number }).grade()))
+  Set.of(List.filled_by(sheet.tries_per_figure(), number => run(sheet, Try { number }).grade()))
 }
 
 test "bisecting takes two equal radii over half of the segment, at any scale" {
@@ -168,7 +168,7 @@ test "a free radius needs no other point, and takes no roots from the others" {
 test "a child's steps don't move the problem's free choices" {
   problem = round_start + "point P anywhere off AB\ncircle d center P any radius\nclaim P = P\n"
   method = "\n\npoint Q anywhere on d\nline BA\ncircle e center Q any radius\n"
-  attempt = Try { number: each(0..worksheet.free_tries) }
+  attempt = Try { number: each(0..worksheet.most_tries) }
   alone = check.check(reader.read_with_problem(problem, ""), attempt).drawn
   answered = check.check(reader.read_with_problem(problem, method), attempt).drawn
   expect answered.marks[..5] == alone.marks and answered.circle("d") == alone.circle("d")

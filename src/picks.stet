@@ -9,14 +9,14 @@ import ./estimate
 import ./geometry { Line, Point }
 import ./ratio { Ratio }
 import ./tower { Tower }
-import ./worksheet { TryNumber, free_tries }
+import ./worksheet { TryNumber, band_count }
 
 // The numbers strictly between these two, which are in thousandths.
 data Span { low: Int, high: Int } where -20_000 <= low and low + 4 <= high <= 20_000
 
 fn span(low: Int, high: Int) -> Span { Span { low, high } }
 
-// What a choice allows is cut into five bands, and each try takes another.
+// What a choice allows is cut into five bands, and each of the first five tries takes another.
 //
 // `share` is the way from A to B, for a point between them. `along` and `aside` place a point off
 // AB, in lengths of AB. `half_tangent` is the tangent of half of a turn around a circle, and those
@@ -66,6 +66,25 @@ const band_orders = [
   [1, 4, 3, 0, 2],
 ]
 
+// After the first five tries, each choice moves through its order in one of six ways, which is the
+// most that 25 tries can pair. Free points take these lanes in turn. Free radii all take the last,
+// so that their bands go together just as in the first five tries.
+const lane_count = 6
+const last_lane = lane_count - 1
+
+type Lane = Int where 0 <= it < lane_count
+
+// The later tries are the cells of a 5 by 5 grid that wraps around. Each lane cuts that into five
+// parallel lines with a slope of its own, so any two lines of different lanes cross in some try.
+fn place_in_order(try_number: TryNumber, lane: Lane) -> Size {
+  claim if try_number < 5 { result == try_number }
+
+  if try_number < band_count { return try_number }
+  cell = try_number - band_count
+  (row, column) = (cell / band_count, cell % band_count)
+  if lane == last_lane { row } else { (column + lane * row) % band_count }
+}
+
 // Where a free point may be. `spoke` leads from a circle's center to some point on it.
 pub type Region = between(Line) | off(Line) | on(center: Point, spoke: Point)
 
@@ -79,7 +98,12 @@ fn Surroundings.has(self, radius_squared: Number) -> Bool {
 
 type Denominator = Int where it >= 1000
 
-pub type Picker { try_number: TryNumber, choices_made: Size = 0, last_prime: Denominator = 1000 }
+pub type Picker {
+  try_number: TryNumber,
+  choices_made: Size = 0,
+  points_made: Size = 0,  // This leaves out the choices that were radii.
+  last_prime: Denominator = 1000,
+}
 
 pub fn Picker.new(try_number: TryNumber) -> Picker { Picker { try_number } }
 
@@ -108,7 +132,8 @@ pub fn Picker.point(edit self, tower: Tower, region: Region, earlier: [Point]) -
     }
   }
 
-  band = @next_band()
+  band = @next_band(@points_made % lane_count)
+  @points_made += 1
   loop {
     candidate = match region {
       :between(line) => line.at(tower, @fraction(band.share).number())
@@ -127,7 +152,7 @@ pub fn Picker.point(edit self, tower: Tower, region: Region, earlier: [Point]) -
 
 // Returns a step that's as long as a circle's free radius.
 pub fn Picker.any_spoke(edit self, tower: Tower, around: Surroundings) -> Point {
-  (landmark, multiples) = reach(@next_band())
+  (landmark, multiples) = reach(@next_band(last_lane))
   unit = Point { x: rough_distance(tower, around, landmark).number(), y: Number.from_int(0) }
   loop {
     candidate = geometry.scaled(tower, unit, @fraction(multiples).number())
@@ -149,7 +174,7 @@ pub fn Picker.spoke_over(
     }
   }
 
-  band = @next_band()
+  band = @next_band(last_lane)
   loop {
     candidate = geometry.scaled(tower, step, @fraction_over(least, band).number())
     if not around.has(geometry.dot(tower, candidate, candidate)) { return candidate }
@@ -191,11 +216,11 @@ fn turned(tower: Tower, step: Point, half_tangent: Ratio) -> Point {
     .plus(geometry.scaled(tower, step.turned_left(), sine.number()))
 }
 
-fn Picker.next_band(edit self) -> Band {
+fn Picker.next_band(edit self, lane: Lane) -> Band {
   order = band_orders[@choices_made % band_orders.size]
   shift = @choices_made / band_orders.size
   @choices_made += 1
-  Band.all[(order[@try_number] + shift) % free_tries]
+  Band.all[(order[place_in_order(@try_number, lane)] + shift) % band_count]
 }
 
 // Each fraction of a try has its own large prime below the line. So none is a plain fraction, and

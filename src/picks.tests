@@ -7,11 +7,11 @@ fn at(x: Int, y: Int) -> Point { Point { x: Number.from_int(x), y: Number.from_i
 
 fn line(a: Point, b: Point) -> Line { Line.through(a, b) else panic("the points differ") }
 
-// Returns the band that each try gives to the choice that has this many before it.
+// Returns the bands that the first five tries give to the choice that has this many before it.
 fn bands_of(choices_made: Size) -> List<Int> {
-  List.filled_by(free_tries, try_number => {
+  List.filled_by(band_count, try_number => {
     var picker = Picker { try_number, choices_made }
-    Int(picker.next_band())
+    Int(picker.next_band(0))
   })
 }
 
@@ -39,8 +39,8 @@ test "any two of ten choices are on the same side in one try, and on opposite si
   }
 }
 
-test "no two of the first five choices are ever in the same band" {
-  for try_number in 0..free_tries {
+test "no two of the first five choices are in the same band in the first five tries" {
+  for try_number in 0..band_count {
     expect Set.of(List.filled_by(5, choice => bands_of(choice)[try_number])).size == 5
   }
 }
@@ -91,7 +91,7 @@ test "a free point obeys its words exactly" (
 test "a free point steps around earlier points that are just where it would go" {
   base = line(at(0, 0), at(3, 4))
   region = each(Region.between(base), Region.off(base), Region.on(at(0, 0), at(3, 4)))
-  try_number = each(0..free_tries)
+  try_number = each(0..worksheet.most_tries)
   var earlier = List<Point>()
   for _ in 0..3 {
     var picker = Picker(try_number)
@@ -234,4 +234,10 @@ test "the first five tries keep their free points and radii" {
     "-0.965439 0.803729 0.437806 0.572173 0.489037 2.9686 -0.0130836 0.896228 563.913",
     "-0.554578 0.199215 1.42801 -0.670162 0.213537 -1.11893 0.54118 0.000219262 3.42053",
   ]
+}
+
+test "only a second free point adds tries" {
+  expect sheet_with([], 0).tries_per_figure() == 1
+  expect sheet_with([:radius, :on, :over, :radius], 0).tries_per_figure() == 5
+  expect sheet_with([:off, :between], 1).tries_per_figure() == 30
 }

@@ -4,10 +4,13 @@ import ./ratio { Ratio }
 
 pub data Worksheet { steps: List<Step>, claims: List<Claim> }
 
-// How many tries each figure gets, if there are free choices.
-pub const free_tries = 5
+// What a free choice allows is cut into this many bands, and a figure's first tries take one each.
+pub const band_count = 5
 
-pub type TryNumber = Int where 0 <= it < free_tries
+// With two or more free points, one more try follows for each pair of bands.
+pub const most_tries = band_count + band_count * band_count
+
+pub type TryNumber = Int where 0 <= it < most_tries
 
 // One drawing of a worksheet. Figures are counted from 0, and so are each figure's tries.
 pub data Try { figure: Size = 0, number: TryNumber = 0 }
@@ -29,7 +32,9 @@ pub fn Worksheet.figure_count(self) -> Size {
 
 pub fn Worksheet.tries_per_figure(self) -> Size {
   claim result
-    == if any step in @steps {
+    == if @steps.count(step => step.action is :free_point(_, _)) >= 2 {
+      30
+    } else if any step in @steps {
       step.action is :free_point(_, _) | :circle(_, _, :free) | :circle(_, _, :over(_, _))
     } {
       5
@@ -37,7 +42,8 @@ pub fn Worksheet.tries_per_figure(self) -> Size {
       1
     }
 
-  if @steps.any(step => step.action.is_free()) { free_tries } else { 1 }
+  if @steps.count(step => step.action is :free_point(_, _)) >= 2 { return most_tries }
+  if @steps.any(step => step.action.is_free()) { band_count } else { 1 }
 }
 
 pub fn Worksheet.has_one_try(self) -> Bool {
