@@ -717,3 +717,15 @@ test "what holds however free points are paired is confirmed" with scenarios {
     expect run_command("", input: input) == CommandResult { stdout: one_figure_confirmed }
   })
 }
+
+const base = "given A = (0, 0)\ngiven B = (4, 0)\n"
+
+test "a second problem is refused, so that the first one's claim isn't dropped" with scenarios {
+  with_tool(() => {
+    write_file("first.txt", base + "claim angle BAC = 45\n")
+    write_file("second.txt", base + "claim AC = BC\n")
+    write_file("child.txt", apex.trim_prefix(base))
+    run = run_command("--problem first.txt --problem second.txt child.txt")
+    expect run.exit_code == 2 and run.stdout == "" and run.stderr.lines()[0].contains("--problem")
+  })
+}
