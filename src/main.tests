@@ -729,3 +729,37 @@ test "a second problem is refused, so that the first one's claim isn't dropped" 
     expect run.exit_code == 2 and run.stdout == "" and run.stderr.lines()[0].contains("--problem")
   })
 }
+
+type Argument = problem | joined_problem | places | formulas
+type Arguments = List<Argument> where it.size <= 5
+
+test "a problem that's named is judged, unless the command is refused for naming several" (
+  before: Arguments,
+  after: Arguments,
+) with scenarios {
+  with_tool(() => {
+    var words = List<Text>(), claims = List<Text>()
+    for index, argument in before + after {
+      words.push(match argument {
+        :problem => "--problem set{index}.txt"
+        :joined_problem => "--problem=set{index}.txt"
+        :places => "--places {index}"
+        :formulas => "--formulas"
+      })
+
+      if argument is :problem | :joined_problem {
+        claims.push("AB = {5 + index}")
+        write_file("set{index}.txt", "{base}claim AB = {5 + index}")
+      }
+    }
+
+    write_file("child.txt", "line AB")
+    words.insert(before.size, "child.txt")
+    run = run_command(words.join(" "))
+    if claims.size > 1 {
+      expect run.exit_code == 2 and run.stdout == "" and run.stderr.lines()[0].contains("--problem")
+    } else {
+      expect claims.all(said => run.exit_code == 1 and run.stdout.contains("  {said}: misses."))
+    }
+  })
+}
