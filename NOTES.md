@@ -21,6 +21,7 @@
 10. `--places` changes no verdict, no last line and no exit code of a check, and a report without it
     isn't touched by it.
 11. A figure's first five tries keep their picks, so a method that misses in one of them always does.
+12. No claim of a problem that the command names is dropped without a word.
 
 ## Other rules
 - A line, and so a comment, ends at any of Unicode's line breaks, such as a lone CR.
@@ -29,6 +30,7 @@
   circle. A line may be drawn again, and AB and BA are the same line.
 - A problem's claims may use a name from any line of either file. They're read last, so a mistake in
   one is reported only once the other lines have none.
+- If `--places` is repeated, the last one counts.
 - A problem with no claim, or a worksheet with several tries and no claim, is refused on standard
   error, with no report.
 - A step can only cross lines that were drawn. A claim may speak of any two points' line or length.

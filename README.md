@@ -79,7 +79,8 @@ Where two curves meet twice, say which point you mean: `upper`, `lower`, `left`,
 ## Setting a problem
 `--problem PROBLEM` names a parent's worksheet. Its steps come first and then the child's, with one set
 of names. It needs a claim, which may name points and circles that the child has to make. The child
-may add claims, but no `given`. Messages call its lines `problem line 4`.
+may add claims, but no `given`. Messages call its lines `problem line 4`. A second `--problem` is
+refused, with exit code 2 and no report.
 
 One figure can be lucky, so any worksheet can have several. `given C = (0, 4) or (1, 3) or (6, 2)`
 places C in figures 1, 2 and 3. A point with one place keeps it, and longer lists have to be equally
@@ -176,6 +177,7 @@ Problems and results:
   out a number that's too much work to tell from halfway.
 
 **Only tested:**
+- Reading the command line, and so that a second `--problem` is refused.
 - Reading a worksheet: that each line is taken to mean what it says, and that a child can't reuse a
   name.
 - The geometry: where curves cross, which steps are impossible, and which lengths or angles a claim

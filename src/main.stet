@@ -15,9 +15,9 @@ import ./worksheet { Mistake, NoClaim, Worksheet }
 // Checks a ruler-and-compass construction exactly.
 data Options {
   file: cli.File?,
-  problem: cli.File?,        // check the worksheet as a method for this problem
-  formulas: Bool,            // write coordinates with square roots, and not as decimals
-  places: rounding.Places?,  // round decimals to N places, from 0 to 12
+  problem: cli.File?,             // check the worksheet as a method for this problem
+  formulas: List<Bool>,           // write coordinates with square roots, and not as decimals
+  places: List<rounding.Places>,  // round decimals to N places, from 0 to 12
 }
 
 Options is cli.Cli {
@@ -122,9 +122,10 @@ fn main() -> u8 {
     reader.read returned sheet or reader.read_with_problem returned sheet
   }
 
-  options = cli.read<Options>("compass") catch e { return cli.report(e) }
-  notation: report.Notation = if options.formulas { :formulas } else { :decimals }
-  style = report.Style { notation, places: options.places }
+  // A second problem would replace the first, so only the options that are lists may be repeated.
+  options = cli.read<Options>("compass", reject_repeats: true) catch e { return cli.report(e) }
+  notation: report.Notation = if options.formulas.is_empty() { :decimals } else { :formulas }
+  style = report.Style { notation, places: options.places.last() }
   reply = answer(read_worksheet(options), style) catch e {
     return complain(not_checked, match e {
       io.Error(reason) => "{reason}"

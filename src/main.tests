@@ -763,3 +763,10 @@ test "a problem that's named is judged, unless the command is refused for naming
     }
   })
 }
+
+test "the other options may be repeated, and the last value counts" with scenarios {
+  with_tool(() => {
+    expect run_command("--places 1 --places 2 triangle.txt").stdout.contains("C = (0.50, 0.87)")
+    expect run_command("--formulas --formulas triangle.txt").stdout.contains("C = (1/2, √3/2)")
+  })
+}
