@@ -770,3 +770,29 @@ test "the other options may be repeated, and the last value counts" with scenari
     expect run_command("--formulas --formulas triangle.txt").stdout.contains("C = (1/2, √3/2)")
   })
 }
+
+test "everyday lengths give plain formulas" with scenarios {
+  with_tool(() => {
+    for (end, written, top) in [
+      ("12.7, 0", "127/10, 0", "127/20, 127√3/20"),
+      ("10, 1", "10, 1", "5 - √3/2, 1/2 + 5√3"),
+      ("99.73, 0", "9973/100, 0", "9973/200, 9973√3/200"),
+    ] {
+      stdout = """
+        Points:
+          A = (0, 0), given
+          B = ({written}), given
+          C = ({top})
+
+        Claims:
+          AC = BC: confirmed exactly.
+
+        CORRECT: every claim is exactly true in this figure.
+
+        """
+
+      input = apex.replace("4, 0", end) + "claim AC = BC\n"
+      expect run_command("--formulas", input: input) == CommandResult { stdout }
+    }
+  })
+}
