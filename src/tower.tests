@@ -69,6 +69,31 @@ test "a prime that divides a radicand doesn't hide a root" {
   expect tower.multiply(tower.square_root(whole(5)), whole(103)) == large
 }
 
+fn expect_no_small_squares(tower: Tower) {
+  for radicand in tower.radicands.filter(radicand => tower.nesting(radicand) == 0) {
+    for n in 2..=10_000 {
+      expect radicand.terms[0].numerator.magnitude.gcd(Nat.from_u64(u64(n * n))).to_u64()
+        != u64(n * n)
+    }
+  }
+}
+
+type Factor = Int where 1 <= it <= 10_000
+type Exponent = Int where -5 <= it <= 5
+type Powers = List<(Factor, Exponent)> where it.size <= 6
+
+test "no square up to 10,000's is left under a root sign" (powers: Powers, other: u32) {
+  var tower = Tower.new(), x = whole(Int(other) + 1)
+  for (factor, exponent) in powers {
+    power = Number.whole(Integer.from_int(factor).pow(exponent.abs()))
+    x = if exponent < 0 { tower.divide(x, power) } else { tower.multiply(x, power) }
+  }
+
+  root = tower.square_root(x)
+  expect tower.square(root) == x and tower.sign(root) == :positive
+  expect_no_small_squares(tower)
+}
+
 type Coefficient = Int where -12 <= it <= 12
 data Mix { plain: Coefficient, times: Coefficient, other: u8 }
 type Mixes = List<Mix> where it.size <= 6
