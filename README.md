@@ -12,7 +12,9 @@ the folder main.foreign that has to stay beside it.
     tmp/main --problem examples/bisect-problem.txt examples/bisect-method.txt
 
 The report lists the points, says which are exactly the same point, and then judges each claim.
-`--formulas` writes the coordinates exactly, as in `C = (1/2, √3/2)`. The first report above ends:
+`--formulas` writes the coordinates exactly, as in `C = (1/2, √3/2)`. A whole number that stands alone
+under a root sign is never divisible by the square of a number from 2 to 10,000, though a larger
+square may be left there. The first report above ends:
 
     Claims:
       DE = AB: confirmed exactly.
@@ -189,6 +191,7 @@ Problems and results:
   paired as described, and that a child's steps don't change the problem's picks.
 - The report: its words and digits, including the last line's and `exactly the same point`, and that
   it rounds the right numbers to the places that were asked for.
+- That no square up to the limit is left under a root sign.
 - That a modest figure gets an answer, and soon. Nothing guarantees either. Of random figures within
   the depth, all 1,000 with 20 points got one, but 7 of 500 with 30 points ran out of work on a step
   or a claim. Dozens of free radii can take minutes.

@@ -5,7 +5,7 @@ In here, a value is either a Fraction or a Surd. Inside `multiply`, an int stand
 from fractions import Fraction
 from functools import cached_property
 from itertools import compress, islice
-from math import gcd, isqrt, lcm
+from math import gcd, isqrt, lcm, prod
 from typing import NamedTuple
 
 from stet import Bounds, Number, Term, TooMuchWork
@@ -327,17 +327,27 @@ class Remainders:
         return None if None in (plain, times) else (plain + times * stand_ins[x.root]) % prime
 
 
+# The primes up to the limit that README.md gives, multiplied so that one gcd tries them all.
+SMALL_PRIMES = prod(n for n in range(2, 10_001) if IS_PRIME[n])
+
+
 def small_square_part(n):
-    """Returns s and r with n = s * s * r. A square that's missed only makes a radicand longer."""
+    """Returns s and r with n = s * s * r, where no small prime's square divides r. A larger square
+    that's missed only makes a radicand longer."""
     whole = isqrt(n)
     if whole * whole == n:
         return whole, 1
-    part = 1
-    for divisor in range(2, 100):
-        while n % (divisor * divisor) == 0:
-            n //= divisor * divisor
-            part *= divisor
-    return part, n
+
+    part, rest, once = 1, 1, gcd(n, SMALL_PRIMES)
+    while once > 1:
+        twice = gcd(n // once, once)
+        n //= once * twice
+        part *= twice
+        rest *= once // twice
+        once = gcd(n, twice)
+
+    whole = isqrt(n)
+    return (part * whole, rest) if whole * whole == n else (part, rest * n)
 
 
 def divide_bounds(above, below, bits):

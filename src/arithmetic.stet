@@ -28,7 +28,7 @@ pub port Arithmetic {
   find_square_root(radicands: [Number], a: Number) readonly -> Number? fails TooMuchWork
 
   // Returns a positive fraction f and a number r with whole coefficients, so that `a` is f * f * r.
-  // `a` can't be zero.
+  // No square of a number from 2 to 10,000 divides all of those. `a` can't be zero.
   pull_out_square(a: Number) readonly -> (Number, Number) fails TooMuchWork
 
   // Returns whole numbers, at most 2 apart, that `a` * 2^bits lies between.

@@ -63,10 +63,18 @@ test "two dozen unrelated roots are told apart, and the root of a product is fou
 }
 
 test "a prime that divides a radicand doesn't hide a root" {
-  // 103 is too large to be pulled out of the radicand, and 5 isn't a square modulo 103.
+  // 5 isn't a square modulo either prime. Beside 10,009, the second stays in the radicand.
+  (prime, rest) = (each(103, 10_007), each(5, 5 * 10_009))
   var tower = Tower.new()
-  large = tower.square_root(whole(5 * 103 * 103))
-  expect tower.multiply(tower.square_root(whole(5)), whole(103)) == large
+  large = tower.square_root(whole(rest * prime * prime))
+  expect tower.multiply(tower.square_root(whole(rest)), whole(prime)) == large
+}
+
+test "a square is taken out if it's within the limit, or if all the other factors are" {
+  var tower = Tower.new()
+  _ = tower.square_root(whole(9973 * 9973 * 10_009))
+  _ = tower.square_root(whole(3 * 10_007 * 10_007))
+  expect tower.radicands == [whole(10_009), whole(3)]
 }
 
 fn expect_no_small_squares(tower: Tower) {
