@@ -1,4 +1,5 @@
 // These tests call the real Python.
+import random
 import ./arithmetic { TooMuchWork }
 
 fn whole(n: Int) -> Number { Number.from_int(n) }
@@ -60,6 +61,35 @@ test "two dozen unrelated roots are told apart, and the root of a product is fou
 
   product = tower.multiply(tower.square_root(whole(3 * 41)), tower.square_root(whole(89)))
   expect tower.square_root(whole(3 * 41 * 89)) == product and tower.radicands.size == 24
+}
+
+type Depth = Int where 0 <= it <= 2
+
+test "among dozens of unrelated roots, the root of any product is found and nothing else is" (
+  depth: Depth,
+  seed: u32,
+) {
+  set_time_limit(120s)
+  var tower = Tower.new(), inner = whole(0), generator = random.new(Int(seed))
+  for _ in 0..depth { inner = tower.square_root(whole(2).plus(inner)) }
+
+  // Each radicand has a prime of its own, and may share a factor or be nested.
+  var radicand = whole(1), product = whole(1), own_primes: List<Int> = [1]
+  for n in 3..=200 {
+    if own_primes[1..].any(prime => n % prime == 0) or n % 2 == 0 { continue }
+    shared = own_primes[generator.below(own_primes.size)]
+    unit = if generator.below(2) == 0 { whole(1) } else { whole(1).plus(inner) }
+    next = tower.multiply(whole(n * shared), unit)
+    root = tower.square_root(next)
+    expect tower.radicands.size == depth + own_primes.size
+    own_primes.push(n)
+    if generator.below(2) == 0 {
+      radicand = tower.multiply(radicand, next)
+      product = tower.multiply(product, root)
+    }
+  }
+
+  expect tower.square_root(radicand) == product and tower.radicands.size == depth + 45
 }
 
 test "a prime that divides a radicand doesn't hide a root" {
