@@ -50,8 +50,9 @@
   Halving a right angle 7 times is checked, but not after 60° has been halved three times.
 - A root that earlier roots can write adds no depth, and nor do roots that stand side by side.
 - One calculation may do a fixed amount of work, a few seconds' worth, and past that the answer is
-  undecided. Numbers of some 100,000 digits reach that limit, and so can some 28 unrelated roots in
-  one figure, or a point that depends on 8 or more. A whole check has no limit.
+  undecided. Numbers of some 100,000 digits reach that limit, and so can a point that depends on 8 or
+  more roots, or some 28 roots in one figure if 8 or more stand inside others. A whole check has no
+  limit.
 - A free radius is measured against every earlier point, so a point with enormous numbers can leave
   its try undecided.
 - An angle that misses by less than about 10^-2400 degrees may be too much work to measure.

@@ -3,7 +3,7 @@
 In here, a value is either a Fraction or a Surd. Inside `multiply`, an int stands in for a Fraction.
 """
 from fractions import Fraction
-from functools import cached_property
+from functools import cached_property, reduce
 from itertools import compress, islice
 from math import gcd, isqrt, lcm, prod
 from typing import NamedTuple
@@ -14,6 +14,7 @@ from stet import Bounds, Number, Term, TooMuchWork
 WORK_LIMIT = 2_000_000
 
 ZERO = Fraction(0)
+ONE = Fraction(1)
 HALF = Fraction(1, 2)
 MINUS_ONE = Fraction(-1)
 
@@ -37,6 +38,10 @@ def last_root(x):
 def split(x, root):
     """Returns x's plain part and its multiple of `root`. x may use no later root."""
     return (x.plain, x.times) if last_root(x) == root else (x, 0)
+
+
+def roots_in(x):
+    return {x.root} | roots_in(x.plain) | roots_in(x.times) if isinstance(x, Surd) else set()
 
 
 def size_in_bits(fraction):
@@ -163,35 +168,58 @@ class Calculation:
     def divide(self, x, y):
         return self.multiply(x, self.inverse(y)) if x else ZERO
 
-    def find_square_root(self, x, root, remainders):
-        """Returns a square root of x that uses no root after `root`, or None if there's none."""
-        if root < 0:
+    def find_square_root(self, x, roots):
+        """Returns a square root of x that uses only these roots, or None if there's none.
+
+        A root is loose if neither x nor a radicand uses it. It can then only be a factor of the
+        whole answer, so the search, which can double for each root, needn't go through it.
+        """
+        used = sorted(roots_in(x).union(*(roots_in(self.radicands[root]) for root in roots)))
+        remainders = Remainders(self, used)
+        found = self.search(x, used, remainders)
+        if found is not None:
+            return found
+
+        factors = remainders.single_out_factors(x, [root for root in roots if root not in used])
+        if factors is None:
+            return self.search(x, roots, Remainders(self, roots))
+        if not factors:
+            return None
+
+        multiple = reduce(self.multiply, (self.radicands[root] for root in factors), x)
+        found = self.search(multiple, used, remainders)
+        return found and reduce(self.divide, (Surd(root, ZERO, ONE) for root in factors), found)
+
+    def search(self, x, roots, remainders):
+        """The same, by taking off one root at a time, from the last."""
+        if not roots:
             self.spend(size_in_bits(x))
             candidate = Fraction(isqrt(abs(x.numerator)), isqrt(x.denominator))
             return candidate if candidate * candidate == x else None
 
         # (c + d√r)² is c² + d²r + 2cd√r, so a number that's free of √r needs c or d to be zero.
+        *earlier, root = roots
         plain, times = split(x, root)
         if not times:
-            c = self.find_square_root(plain, root - 1, remainders)
+            c = self.search(plain, earlier, remainders)
             if c is not None:
                 return c
 
         # What follows can double the numbers' digits, and the number of searches, for each root.
-        if remainders.rule_out_square(x, root):
+        if remainders.rule_out_square(x, len(roots)):
             return None
 
         if not times:
             radicand = self.radicands[root]
-            dr = self.find_square_root(self.multiply(plain, radicand), root - 1, remainders)
+            dr = self.search(self.multiply(plain, radicand), earlier, remainders)
             return None if dr is None else Surd(root, ZERO, self.divide(dr, radicand))
 
         # Otherwise x's norm is the square of c² - d²r, and its plain part is c² + d²r.
-        difference = self.find_square_root(self.norm(x), root - 1, remainders)
+        difference = self.search(self.norm(x), earlier, remainders)
         if difference is None:
             return None
         for doubled in self.add(plain, difference), self.subtract(plain, difference):
-            c = self.find_square_root(self.scale(doubled, HALF), root - 1, remainders)
+            c = self.search(self.scale(doubled, HALF), earlier, remainders)
             if c is not None:
                 return Surd(root, c, self.divide(self.scale(times, HALF), c))
         return None
@@ -268,6 +296,7 @@ def sieve(limit):
 
 
 # Each root halves the share of primes that Remainders can use, so these last for about 13 roots.
+# Loose ones need no stand-in, and don't count.
 IS_PRIME = sieve(1 << 18)
 
 # Each prime that can be used exposes about half of the numbers that aren't squares.
@@ -281,40 +310,71 @@ class Remainders:
     can stand in for the real roots. A square then leaves a remainder that's a square too.
     """
 
-    def __init__(self, calculation):
-        self.calculation = calculation
+    def __init__(self, calculation, roots):
+        self.calculation, self.roots = calculation, roots
         # Modulo a prime of the form 4n + 3, the root of a square is its (n + 1)th power.
         self.untried_primes = compress(range(3, len(IS_PRIME), 4), IS_PRIME[3::4])
-        self.found = [[] for _ in calculation.radicands]
+        self.found = [[] for _ in range(len(roots) + 1)]
 
-    def rule_out_square(self, x, root):
-        """Returns True only if x isn't the square of a number that uses no root after `root`."""
-        for prime, stand_ins in islice(self.usable_primes(root), PRIMES_TO_TRY):
-            remainder = self.reduce(x, prime, stand_ins)
-            if remainder and pow(remainder, prime // 2, prime) != 1:  # Euler's criterion
-                return True
-        return False
+    def rule_out_square(self, x, count):
+        """Returns True only if x isn't the square of a number that the first few roots write."""
+        primes = islice(self.usable_primes(count), PRIMES_TO_TRY)
+        return any(self.is_square(x, *usable) is False for usable in primes)
 
-    def usable_primes(self, root):
-        """Yields primes that have stand-ins for the roots up to this one, each with those."""
-        yield from self.found[root]
+    def single_out_factors(self, x, loose):
+        """Returns some of the loose roots, so that no other set's radicands make a square when
+        they multiply x. Returns None if the primes run out first.
+
+        A product's remainder is a square just if an even number of its factors' remainders aren't.
+        So each prime gives a linear equation modulo 2, which may halve the sets that are left.
+        Those are `chosen`, with the roots of any of the `swaps` put in or taken out.
+        """
+        chosen, swaps = set(), [{root} for root in loose]
+        primes = self.usable_primes(len(self.roots))
+        checks_left = 2 * PRIMES_TO_TRY  # It's much slower to rule out the last set by a search.
+        while swaps or (chosen and checks_left):
+            if not (usable := next(primes, None)):
+                return None
+            x_is_square = self.is_square(x, *usable)
+            squares = {r: self.is_square(self.calculation.radicands[r], *usable) for r in loose}
+            if x_is_square is None or None in squares.values():
+                continue
+
+            non_squares = {root for root in loose if not squares[root]}
+            even, odd = ([s for s in swaps if len(s & non_squares) % 2 == k] for k in (0, 1))
+            if (len(chosen & non_squares) % 2 == 0) != x_is_square:
+                if not odd:
+                    return []
+                chosen ^= odd[0]
+            checks_left -= not swaps
+            swaps = even + [swap ^ odd[0] for swap in odd[1:]]
+        return sorted(chosen)
+
+    def is_square(self, x, prime, stand_ins):
+        """Says whether x's remainder is a square. Returns None if it's zero, or x has none."""
+        remainder = self.reduce(x, prime, stand_ins)
+        return pow(remainder, prime // 2, prime) == 1 if remainder else None  # Euler's criterion
+
+    def usable_primes(self, count):
+        """Yields primes that have stand-ins for this many of the roots, each with those."""
+        yield from self.found[count]
         for prime in self.untried_primes:
             stand_ins = self.find_stand_ins(prime)
-            for found in self.found[: len(stand_ins)]:
+            for found in self.found[: len(stand_ins) + 1]:
                 found.append((prime, stand_ins))
-            if root < len(stand_ins):
+            if count <= len(stand_ins):
                 yield prime, stand_ins
 
     def find_stand_ins(self, prime):
         """Returns one for each root, up to the first that has none."""
-        stand_ins = []
-        for radicand in self.calculation.radicands:
-            remainder = self.reduce(radicand, prime, stand_ins)
+        stand_ins = {}
+        for root in self.roots:
+            remainder = self.reduce(self.calculation.radicands[root], prime, stand_ins)
             candidate = pow(remainder or 0, prime // 4 + 1, prime)
             if not remainder or candidate * candidate % prime != remainder:
                 break
             # The power is always a square itself, so taking it every time would miss some numbers.
-            stand_ins.append(min(candidate, prime - candidate))
+            stand_ins[root] = min(candidate, prime - candidate)
         return stand_ins
 
     def reduce(self, x, prime, stand_ins):
@@ -386,8 +446,7 @@ def divide(radicands, a, b):
 
 
 def find_square_root(radicands, a):
-    calculation = Calculation(radicands)
-    found = calculation.find_square_root(decode(a), len(radicands) - 1, Remainders(calculation))
+    found = Calculation(radicands).find_square_root(decode(a), range(len(radicands)))
     return None if found is None else encode(found)
 
 

@@ -73,7 +73,7 @@ test "among dozens of unrelated roots, the root of any product is found and noth
   var tower = Tower.new(), inner = whole(0), generator = random.new(Int(seed))
   for _ in 0..depth { inner = tower.square_root(whole(2).plus(inner)) }
 
-  // Each radicand has a prime of its own, and may share a factor or be nested.
+  // Each radicand has one of the 45 odd primes below 200, and may share another or be nested.
   var radicand = whole(1), product = whole(1), own_primes: List<Int> = [1]
   for n in 3..=200 {
     if own_primes[1..].any(prime => n % prime == 0) or n % 2 == 0 { continue }
@@ -90,6 +90,20 @@ test "among dozens of unrelated roots, the root of any product is found and noth
   }
 
   expect tower.square_root(radicand) == product and tower.radicands.size == depth + 45
+}
+
+test "a product's root is found even where too few primes are left to single it out" {
+  // Twelve roots stand inside others, so only about one prime in 4,000 can be used.
+  set_time_limit(120s)
+  var tower = Tower.new()
+  for (a, b) in [(2, 3), (5, 7), (11, 13), (17, 19), (23, 29), (31, 37)] {
+    sum = whole(1).plus(tower.square_root(whole(a))).plus(tower.square_root(whole(b)))
+    _ = tower.square_root(sum)
+  }
+
+  for n in [41, 43, 47, 53] { _ = tower.square_root(whole(n)) }
+  expect tower.square(tower.square_root(whole(41 * 47 * 53))) == whole(41 * 47 * 53)
+  expect tower.radicands.size == 22
 }
 
 test "a prime that divides a radicand doesn't hide a root" {
