@@ -3,7 +3,7 @@
 In here, a value is either a Fraction or a Surd. Inside `multiply`, an int stands in for a Fraction.
 """
 from fractions import Fraction
-from functools import cached_property, reduce
+from functools import reduce
 from itertools import compress, islice
 from math import gcd, isqrt, lcm, prod
 from typing import NamedTuple
@@ -83,16 +83,24 @@ def encode(x):
     return Number([Term(f.numerator, f.denominator, roots) for roots, f in to_terms(x)])
 
 
+class OnDemand(dict):
+    """Makes each key's value when it's first asked for."""
+
+    def __init__(self, make):
+        self.make = make
+
+    def __missing__(self, key):
+        return self.setdefault(key, self.make(key))
+
+
 class Calculation:
     """One call's arithmetic, and the work that it has left."""
 
     def __init__(self, radicands=()):
-        self.radicands = [decode(radicand) for radicand in radicands]
+        # A figure can have dozens of roots, and most calls use one or two.
+        self.radicands = OnDemand(lambda root: decode(radicands[root]))
+        self.whole_radicands = OnDemand(lambda root: whole_multiple(decode(radicands[root]), 1))
         self.work_left = WORK_LIMIT
-
-    @cached_property
-    def whole_radicands(self):
-        return [whole_multiple(radicand, 1) for radicand in self.radicands]
 
     def spend(self, bits):
         """Pays for one operation on numbers of this size, before it's done."""
