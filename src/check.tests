@@ -1,3 +1,4 @@
+import ./formula
 import ./reader
 import ./samples { nested }
 import ./worksheet
@@ -13,6 +14,27 @@ test "one level deeper it's undecided, whatever is claimed" {
   outcome = outcome_of(nested(7) + each("claim BX7 = BY7", "claim BX7 = 1", "claim AB = 2", ""))
   expect outcome.stopped == Stop { line: worksheet.SourceLine { number: 32 }, limit: :too_deep }
   expect outcome.conclusion() == :undecided
+}
+
+test "the spiral of square roots up to √18 needs no nested root" {
+  set_time_limit(120s)
+  var text = "given O = (0, 0)\ngiven P1 = (1, 0)\ngiven P2 = (1, 1)\ngiven K = (2, 1)\n"
+  for n in 2..18 {
+    text.add("""
+      line OP{n}
+      circle c{n} center K through P{n}
+      point Q{n} where c{n} meets OP{n}, not P{n}
+      line KQ{n}
+      point R{n} where c{n} meets KQ{n}, not Q{n}
+      line P{n}R{n}
+      circle u{n} center P{n} radius OP1
+      point P{n + 1} where u{n} meets P{n}R{n}, farther from P{n - 1}
+
+      """)
+  }
+
+  outcome = outcome_of(text + "claim OP18 = 3 OP2")
+  expect outcome.conclusion() == :correct and formula.definitions(outcome.drawn.tower).is_empty()
 }
 
 test "a claim that takes too much work is undecided, and hides no miss" {

@@ -796,3 +796,68 @@ test "everyday lengths give plain formulas" with scenarios {
     }
   })
 }
+
+test "a figure with seven roots, and none inside another, is judged" with scenarios {
+  var input = """
+    given O = (0, 0)
+    given P1 = (1, 0)
+    given H = (0, 2)
+    given G1 = (1, 1)
+    given G2 = (2, 1)
+    given G3 = (3, 2)
+    given G4 = (4, 1)
+    given G5 = (5, 2)
+    given G6 = (6, 1)
+    given G7 = (5, 4)
+    line OP1
+
+    """
+
+  for n in 1..=7 {
+    input.add("line OG{n}\ncircle c{n} center O through P{n}\n")
+    input.add("point Q{n} where c{n} meets OG{n}, upper\n")
+    if n < 7 {
+      input.add("line HQ{n}\npoint P{n + 1} where HQ{n} meets OP1\n")
+    }
+  }
+
+  input.add("claim OQ7 = OP7\nclaim OQ7 = 2\n")
+  stdout = """
+    Points, to 6 digits:
+      O = (0, 0), given
+      P1 = (1, 0), given
+      H = (0, 2), given
+      G1 = (1, 1), given
+      G2 = (2, 1), given
+      G3 = (3, 2), given
+      G4 = (4, 1), given
+      G5 = (5, 2), given
+      G6 = (6, 1), given
+      G7 = (5, 4), given
+      Q1 = (0.707107, 0.707107)
+      P2 = (1.09384, 0)
+      Q2 = (0.978357, 0.489178)
+      P3 = (1.29513, 0)
+      Q3 = (1.07762, 0.71841)
+      P4 = (1.68169, 0)
+      Q4 = (1.63147, 0.407869)
+      P5 = (2.04942, 0)
+      Q5 = (1.90284, 0.761136)
+      P6 = (3.07191, 0)
+      Q6 = (3.03011, 0.505019)
+      P7 = (4.05372, 0)
+      Q7 = (3.16542, 2.53234)
+
+    Claims:
+      OQ7 = OP7: confirmed exactly.
+      OQ7 = 2: misses. The first length is about 4.05372, which is too long by about 2.05372.
+
+    NOT CORRECT: 1 of 2 claims missed.
+
+    """
+
+  with_tool(() => {
+    expect run_command("", input: input) == CommandResult { exit_code: 1, stdout }
+    expect not run_command("--formulas", input: input).stdout.contains("Nested roots")
+  })
+}
