@@ -861,3 +861,22 @@ test "a figure with seven roots, and none inside another, is judged" with scenar
     expect not run_command("--formulas", input: input).stdout.contains("Nested roots")
   })
 }
+
+test "a step that can't be done leaves no nested root in a figure that needs none" with scenarios {
+  input = samples.nested(1) + """
+    given Z = (0, 1) or (0, 2)
+    circle e center A through X1
+    point P where e meets BU
+    claim A = A
+    """
+
+  with_tool(() => {
+    run = run_command("--formulas", input: input)
+    expect run.exit_code == 2 and run.stdout.contains("  X1 = (1 + √3, 0)\n")
+    expect not run.stdout.contains("Nested roots")
+    expect run_command(
+      "--formulas",
+      input: input.replace("meets BU\n", "meets BU, upper\nline AA\n"),
+    ).stdout.contains("Nested roots:\n  r1 = √(3 + 2√3)\n")
+  })
+}

@@ -168,6 +168,31 @@ test "the root of a square is found, whichever roots it needs" (mixes: Mixes) {
   }
 }
 
+data Stretch { mix: Mix, above: Factor, below: Factor }
+type Stretches = List<Stretch> where it.size <= 5
+
+// Every root that can be written with no root inside another is that of a fraction times a square.
+test "a root that needn't be nested isn't, whichever roots came first" (stretches: Stretches) {
+  set_time_limit(120s)
+  var tower = Tower.new(), numbers: List<Number> = [whole(1)]
+  for Stretch { mix, above, below } in stretches {
+    other = tower.multiply(whole(mix.times), numbers[Int(mix.other) % numbers.size])
+    sum = numbers[numbers.size - 1].plus(whole(mix.plain)).plus(other)
+    if sum.is_zero() { continue }
+
+    fraction = tower.divide(whole(above), whole(below))
+    root = tower.square_root(tower.multiply(fraction, tower.square(sum)))
+    expect tower.radicands.all(radicand => tower.nesting(radicand) == 0)
+
+    // It has the same form when it's reached the other way.
+    of_fraction = tower.square_root(fraction)
+    expect root == tower.multiply(of_fraction, tower.abs(sum))
+    numbers.push(root)
+  }
+
+  expect_no_small_squares(tower)
+}
+
 test "an enormous calculation is given up" {
   huge = Number.whole(Integer.from_int(1).shl(1_000_000))
   expect Tower.new().square(huge) fails TooMuchWork {}
