@@ -5,6 +5,10 @@
   `about`, but "too long by about 0.00" would break rule 3. So just that number keeps its six digits,
   as in "too long by about 7.56888 × 10^-9". "By less than 0.01" would be easier for a child to read,
   but wouldn't say how far.
+- **What if it's too much work to find out whether a root has to be nested?** It can be, for a length
+  that mixes about 11 unrelated roots. `--formulas` should list no needless nested root, but giving
+  up would lose a miss that can be shown. So that root is written as nested, and the claims are
+  judged. If the figure then goes past 6 deep, it's undecided for too much arithmetic.
 
 ## Rules that must always hold
 1. A claim is confirmed only by exact calculation. A near miss never passes, however near it is.
@@ -22,6 +26,7 @@
     isn't touched by it.
 11. A figure's first five tries keep their picks, so a method that misses in one of them always does.
 12. No claim of a problem that the command names is dropped without a word.
+13. A figure whose coordinates can all be written with no root inside another is never called too deep.
 
 ## Other rules
 - A line, and so a comment, ends at any of Unicode's line breaks, such as a lone CR.
@@ -46,8 +51,8 @@
 - A step that can't be done stops its try, with no verdict, and so does a claim about the direction
   from a point to itself.
 - If any step of a try is too deep, all of that try's claims are undecided.
-- Depth is counted as the checker has written a number, which depends on the steps before it.
-  Halving a right angle 7 times is checked, but not after 60° has been halved three times.
+- In a figure that needs a nested root, depth is counted as the checker has written a number, which
+  depends on the steps before it.
 - A root that earlier roots can write adds no depth, and nor do roots that stand side by side.
 - One calculation may do a fixed amount of work, a few seconds' worth, and past that the answer is
   undecided. Numbers of some 100,000 digits reach that limit, and so can a point that depends on 8 or
@@ -59,7 +64,8 @@
 - A miss is reported without its first quantity's size, if only that is too much work to measure.
 - If one claim is too much work, the others are still judged, and a miss among them still counts.
 - A child's own line may stop a try, so that the problem's claims aren't judged there.
-- A try that can't be done lists its free radii so far, and with `--formulas` its nested roots.
+- A try that can't be done lists its free radii so far, and with `--formulas` its nested roots, if
+  any of its points needs one.
 - With `--places`, a coordinate, a free radius or a miss's first quantity may round to `0.00`, which
   never has a sign. A first quantity that's exactly zero has no `about`, and is written `0`.
 - A number after `about` that's too much work to round keeps its six digits. One that neither bounds

@@ -14,7 +14,8 @@ the folder main.foreign that has to stay beside it.
 The report lists the points, says which are exactly the same point, and then judges each claim.
 `--formulas` writes the coordinates exactly, as in `C = (1/2, √3/2)`. A whole number that stands alone
 under a root sign is never divisible by the square of a number from 2 to 10,000, though a larger
-square may be left there. The first report above ends:
+square may be left there. Nested roots get names, which are listed after the points. The first report
+above ends:
 
     Claims:
       DE = AB: confirmed exactly.
@@ -29,6 +30,10 @@ square may be left there. The first report above ends:
 | 2 | Not checked: a file can't be read, has no claim, or has a line that can't be understood or done. |
 | 3 | Undecided: roots nest more than 6 deep, or the arithmetic is too much. It may still be right. |
 | 4 | The report couldn't be written. |
+
+A figure whose coordinates can all be written with fractions and square roots of whole numbers is never
+called too deep. `--formulas` lists no nested root for it, unless one length mixes so many roots, about
+11, that finding its plain form is too much work.
 
 ## Rounding for a ruler
 `--places N`, with N from 0 to 12, rounds each coordinate, each free radius and each number after
@@ -191,7 +196,8 @@ Problems and results:
   paired as described, and that a child's steps don't change the problem's picks.
 - The report: its words and digits, including the last line's and `exactly the same point`, and that
   it rounds the right numbers to the places that were asked for.
-- That no square up to the limit is left under a root sign.
+- That no square up to the limit is left under a root sign, and that a figure that needs no nested root
+  gets none.
 - That a modest figure gets an answer, and soon. Nothing guarantees either. Of random figures within
   the depth, all 1,000 with 20 points got one, but 7 of 500 with 30 points ran out of work on a step
   or a claim. Marking a ruler in 32 parts with free radii takes about 3 seconds for each figure.

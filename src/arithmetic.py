@@ -232,11 +232,59 @@ class Calculation:
                 return Surd(root, c, self.divide(self.scale(times, HALF), c))
         return None
 
-    def pull_out_square(self, x):
+    def unnest(self, x):
+        roots = sorted(roots_in(x))
+        if Remainders(self, roots).rule_out_multiple_of_square(x):
+            return None
+        if not (found := self.as_multiple_of_square(x)):
+            return None
+        q, y = found
+        factor, whole = self.pull_out_square(q)
+
+        # Where √2 is at hand, √3 reads better than √6.
+        for root in roots:
+            radicand = self.radicands[root]
+            share = gcd(whole.numerator, radicand.numerator) / radicand
+            if share * share * radicand > 1:
+                whole /= share * share * radicand
+                y = self.multiply(y, Surd(root, ZERO, share))
+        return self.scale(y, factor), whole
+
+    def as_multiple_of_square(self, x):
+        """Returns a fraction q and a number y with x = qy², or None if there are none. x can't be
+        zero or use a nested root, and y uses only roots that x does."""
+        if not isinstance(x, Surd):
+            return x, ONE
+
+        # Each norm doubles the digits, and most of them are often in this factor.
+        common = self.common_factor(x)
+        x = self.scale(x, 1 / common)
+
+        # q(c + d√r)² has the plain part q(c² + d²r), and its norm is the square of q(c² - d²r).
+        if not (found := self.as_multiple_of_square(self.norm(x))):
+            return None
+        fraction, part = found
+        if not (other_part := self.find_square_root(fraction, sorted(roots_in(x))[:-1])):
+            return None
+        doubled = self.add(x.plain, self.multiply(part, other_part))
+
+        # Half of that is qc² or else qrd². Either will do, since qr is a fraction too.
+        if not (found := self.as_multiple_of_square(self.scale(doubled, HALF))):
+            return None
+        q, c = found
+        y = Surd(x.root, c, self.divide(self.scale(x.times, HALF / q), c))
+        size = self.common_factor(y)
+        return common * q * size * size, self.scale(y, 1 / size)
+
+    def common_factor(self, x):
+        """Returns the largest fraction that goes into each of x's coefficients exactly."""
         denominator = self.common_denominator(x)
-        numerator = gcd(*(fraction.numerator for _, fraction in to_terms(x)))
-        above, _ = small_square_part(numerator)
-        below, rest = small_square_part(denominator)
+        return Fraction(gcd(*(fraction.numerator for _, fraction in to_terms(x))), denominator)
+
+    def pull_out_square(self, x):
+        common = self.common_factor(x)
+        above, _ = small_square_part(common.numerator)
+        below, rest = small_square_part(common.denominator)
         factor = Fraction(above, below * rest)
         return factor, self.scale(x, 1 / (factor * factor))
 
@@ -328,6 +376,17 @@ class Remainders:
         """Returns True only if x isn't the square of a number that the first few roots write."""
         primes = islice(self.usable_primes(count), PRIMES_TO_TRY)
         return any(self.is_square(x, *usable) is False for usable in primes)
+
+    def rule_out_multiple_of_square(self, x):
+        """Returns True only if x isn't a fraction times a square. No root may be nested.
+
+        A stand-in's negative is a stand-in too, and the fraction's remainder is the same for both.
+        """
+        for prime, stand_ins in islice(self.usable_primes(len(self.roots)), PRIMES_TO_TRY):
+            negated = [{**stand_ins, root: -stand_ins[root]} for root in self.roots]
+            if {self.is_square(x, prime, each) for each in [stand_ins, *negated]} >= {True, False}:
+                return True
+        return False
 
     def single_out_factors(self, x, loose):
         """Returns some of the loose roots, so that no other set's radicands make a square when
@@ -461,6 +520,11 @@ def find_square_root(radicands, a):
 def pull_out_square(a):
     factor, rest = Calculation().pull_out_square(decode(a))
     return encode(factor), encode(rest)
+
+
+def unnest(radicands, a):
+    found = Calculation(radicands).unnest(decode(a))
+    return None if found is None else tuple(map(encode, found))
 
 
 def bounds(radicands, a, bits):

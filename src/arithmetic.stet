@@ -31,6 +31,10 @@ pub port Arithmetic {
   // No square of a number from 2 to 10,000 divides all of those. `a` can't be zero.
   pull_out_square(a: Number) readonly -> (Number, Number) fails TooMuchWork
 
+  // The same, but r is a whole number, and f may have either sign and use the roots that `a` does.
+  // None of those may be nested. Returns none if the root of `a` can only be written nested.
+  unnest(radicands: [Number], a: Number) readonly -> (Number, Number)? fails TooMuchWork
+
   // Returns whole numbers, at most 2 apart, that `a` * 2^bits lies between.
   bounds(radicands: [Number], a: Number, bits: Size) readonly -> Bounds fails TooMuchWork
 

@@ -82,9 +82,17 @@ fn figure_sections(drawn: Figure, style: Style) -> Text {
     points(drawn, style) + drawn.free_circles.map(name => free_radius(drawn, name, style.places))
   match style.notation {
     :decimals => section("Points, to {precision(style.places)}", lines)
-    :formulas =>
-      section("Points", lines) + section("Nested roots", formula.definitions(drawn.tower))
+    :formulas => section("Points", lines) + section("Nested roots", nested_roots(drawn))
   }
+}
+
+// A step that wasn't finished can leave a nested root in a figure whose points have none.
+fn nested_roots(drawn: Figure) -> List<Text> {
+  is_needed = drawn.marks.any(
+    mark => drawn.tower.nesting(mark.position.x) > 1 or drawn.tower.nesting(mark.position.y) > 1
+  )
+
+  if is_needed { formula.definitions(drawn.tower) } else { [] }
 }
 
 fn precision(places: Places?) -> Text {

@@ -1,7 +1,7 @@
 // The square roots that a construction has needed so far, and arithmetic on the numbers that they
 // can write.
 import big { Integer, Nat }
-import ./arithmetic { Arithmetic, Bounds, Number, Term }
+import ./arithmetic { Arithmetic, Bounds, Number, Term, TooMuchWork }
 
 // How many square roots may stand inside one another. Each level doubles a number's terms.
 pub const max_nesting = 6
@@ -11,7 +11,11 @@ pub data TooDeeplyNested {}
 pub type Sign = negative | zero | positive
 
 // `depths[k]` is how deeply root k is nested: 1 for √2, and 2 for √(1 + √2).
-pub type Tower { pub readonly radicands: List<Number> = [], depths: List<Size> = [] }
+pub type Tower {
+  pub readonly radicands: List<Number> = [],
+  depths: List<Size> = [],
+  is_depth_in_doubt: Bool = false,  // It was too much work to tell if some root has to be nested.
+}
   // No root stands more than six deep, and each is just one deeper than the deepest inside it.
   claim @depths.size == @radicands.size and every depth in @depths { 1 <= depth <= 6 }
   claim every root, radicand in @radicands { is_shallower(radicand, @depths, @depths[root]) }
@@ -113,7 +117,10 @@ pub fn Tower.square_root(edit self, a: Number) -> Number {
   // The search is among all the earlier roots, and for this number without its square factor.
   claim before Arithmetic.find_square_root(earlier, radicand) {
     earlier == old @radicands
-      and any Arithmetic.pull_out_square(of) returned parts { of == a and parts.1 == radicand }
+      and (any Arithmetic.pull_out_square(of) returned parts { of == a and parts.1 == radicand }
+        or any Arithmetic.unnest(roots, of) returned some(parts) {
+          roots == earlier and of == a and parts.1 == radicand
+        })
   }
 
   // A root is only refused if it's new, and there's one six deep inside it.
@@ -123,13 +130,22 @@ pub fn Tower.square_root(edit self, a: Number) -> Number {
     }
   }
 
-  (factor, radicand) = Arithmetic.pull_out_square(a)
+  unnested = @unnest(a) catch TooMuchWork(_) {
+    // Nesting the root may be needless, but the claims can still be judged.
+    @is_depth_in_doubt = true
+    none
+  }
+
+  (factor, radicand) = unnested else Arithmetic.pull_out_square(a)
   if Arithmetic.find_square_root(@radicands, radicand) is some(found) {
     return @multiply(factor, @abs(found))
   }
 
   depth = @nesting(radicand) + 1
-  if depth > max_nesting { fail TooDeeplyNested {} }
+  if depth > max_nesting {
+    if @is_depth_in_doubt { fail TooMuchWork {} }
+    fail TooDeeplyNested {}
+  }
 
   root = Term {
     numerator: Integer.from_int(1),
@@ -140,4 +156,12 @@ pub fn Tower.square_root(edit self, a: Number) -> Number {
   @radicands.push(radicand)
   @depths.push(depth)
   @multiply(factor, Number { terms: [root] })
+}
+
+// If `a` has roots, but its own root needs none inside another, returns a positive f and a whole
+// number r, so that `a` is f * f * r. This is only tried where none of the roots in `a` is nested.
+fn Tower.unnest(self, a: Number) -> (Number, Number)? {
+  if @nesting(a) != 1 { return none }
+  (factor, whole) = try Arithmetic.unnest(@radicands, a)
+  (@abs(factor), whole)
 }

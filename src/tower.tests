@@ -23,6 +23,12 @@ test "a simple root is found inside a nested one that came first" {
   nested = tower.square_root(whole(5).plus(six.plus(six)))
   expect tower.square_root(whole(2)).plus(tower.square_root(whole(3))) == nested
   expect tower.radicands.size == 2
+
+  // That root was unnested as it was added, but this one can't be.
+  inner = tower.square_root(whole(1).plus(six))
+  outer = tower.square_root(tower.multiply(whole(5), tower.square(inner.plus(whole(1)))))
+  five = tower.square_root(whole(5))
+  expect tower.multiply(five, inner.plus(whole(1))) == outer and tower.radicands.size == 4
 }
 
 test "a difference in the thousandth place has a sign" {
@@ -191,6 +197,30 @@ test "a root that needn't be nested isn't, whichever roots came first" (stretche
   }
 
   expect_no_small_squares(tower)
+}
+
+test "a root that has to be nested still is, even if its radicand's norms are squares" {
+  var tower = Tower.new()
+  (two, three) = (tower.square_root(whole(2)), tower.square_root(whole(3)))
+  x = tower.multiply(whole(2).plus(two), whole(3).plus(three))
+  root = tower.square_root(x)
+  expect tower.nesting(root) == 2 and tower.square(root) == x
+}
+
+test "a root that's too much work to unnest is nested, and then none is called too deep" {
+  set_time_limit(120s)
+  var tower = Tower.new(), sum = whole(1)
+  for n in [2, 5, 13, 17, 29, 37, 41, 53, 61, 73, 89] {
+    sum = sum.plus(tower.square_root(whole(n)))
+  }
+
+  squared = tower.multiply(whole(149), tower.square(sum))
+  var x = tower.square_root(squared)
+  expect tower.nesting(x) == 2 and tower.square(x) == squared
+
+  x = whole(0)
+  for _ in 1..=6 { x = tower.square_root(whole(2).plus(x)) }
+  expect tower.square_root(whole(2).plus(x)) fails TooMuchWork {}
 }
 
 test "an enormous calculation is given up" {
