@@ -46,13 +46,15 @@ pub fn survey(sheet: Worksheet) -> Survey {
 }
 
 spec fn is_correct_in(sheet: Worksheet, figure: Size) -> Bool {
-  every number in 0..sheet.tries_per_figure() {
-    any check.check(checked, attempt) returned outcome {
-      checked == sheet
-        and attempt.figure == figure
-        and attempt.number == number
-        and outcome.conclusion() == :correct
-    }
+  every number in 0..sheet.tries_per_figure() { is_correct_in_try(sheet, figure, number) }
+}
+
+spec fn is_correct_in_try(sheet: Worksheet, figure: Size, number: Size) -> Bool {
+  any check.check(checked, attempt) returned outcome {
+    checked == sheet
+      and attempt.figure == figure
+      and attempt.number == number
+      and outcome.conclusion() == :correct
   }
 }
 
@@ -74,7 +76,24 @@ fn worst_try(sheet: Worksheet, figure: Size) -> Trial {
   }
 
   var trials = List<Trial>()
-  for number in 0..sheet.tries_per_figure() { trials.push(run(sheet, Try { figure, number })) }
+  for number in 0..sheet.tries_per_figure() {
+    invariant trials.size == number
+    invariant every done in 0..number {
+      any run(tried, attempt) returned trial {
+        tried == sheet
+          and attempt.figure == figure
+          and attempt.number == done
+          and identical(trial, trials[done])
+      }
+    }
+
+    invariant every done, trial in trials {
+      if trial.grade() == :confirmed { is_correct_in_try(sheet, figure, done) }
+    }
+
+    trials.push(run(sheet, Try { figure, number }))
+  }
+
   trials[first_worst(trials)]
 }
 

@@ -130,6 +130,11 @@ pub fn Tower.square_root(edit self, a: Number) -> Number {
     }
   }
 
+  // Nor is it called too deep once a root may have been nested without need.
+  claim if old @is_depth_in_doubt or Arithmetic.unnest failed _ {
+    @is_depth_in_doubt and not fails TooDeeplyNested(_)
+  }
+
   unnested = @unnest(a) catch TooMuchWork(_) {
     // Nesting the root may be needless, but the claims can still be judged.
     @is_depth_in_doubt = true
