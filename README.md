@@ -200,7 +200,8 @@ Problems and results:
   gets none.
 - That a modest figure gets an answer, and soon. Nothing guarantees either. Of random figures within
   the depth, all 1,000 with 20 points got one, but 7 of 500 with 30 points ran out of work on a step
-  or a claim. Marking a ruler in 32 parts with free radii takes about 3 seconds for each figure.
+  or a claim. Marking a ruler in 32 parts with free radii takes about 3 seconds for each figure, but a
+  long spiral of square roots can take minutes.
 
 The tests include the regular 17-gon. They compare 40 random 20-point constructions with separate
 400-digit geometry, on every kind of choice, claim and impossible step, with and without `--places`.

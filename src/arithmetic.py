@@ -233,13 +233,17 @@ class Calculation:
         return None
 
     def unnest(self, x):
+        """Returns f and a whole number r with x = f²r, or None if there are none."""
         roots = sorted(roots_in(x))
         if Remainders(self, roots).rule_out_multiple_of_square(x):
             return None
         if not (found := self.as_multiple_of_square(x)):
             return None
         q, y = found
-        factor, whole = self.pull_out_square(q)
+
+        # q is mostly a square, but the radicands' own primes can hide that, however large they are.
+        primes = lcm(SMALL_PRIMES, *(self.radicands[root].numerator for root in roots))
+        factor, whole = self.pull_out_square(q, primes)
 
         # Where √2 is at hand, √3 reads better than √6.
         for root in roots:
@@ -281,10 +285,10 @@ class Calculation:
         denominator = self.common_denominator(x)
         return Fraction(gcd(*(fraction.numerator for _, fraction in to_terms(x))), denominator)
 
-    def pull_out_square(self, x):
+    def pull_out_square(self, x, primes):
         common = self.common_factor(x)
-        above, _ = small_square_part(common.numerator)
-        below, rest = small_square_part(common.denominator)
+        above, _ = square_part(common.numerator, primes)
+        below, rest = square_part(common.denominator, primes)
         factor = Fraction(above, below * rest)
         return factor, self.scale(x, 1 / (factor * factor))
 
@@ -458,14 +462,14 @@ class Remainders:
 SMALL_PRIMES = prod(n for n in range(2, 10_001) if IS_PRIME[n])
 
 
-def small_square_part(n):
-    """Returns s and r with n = s * s * r, where no small prime's square divides r. A larger square
-    that's missed only makes a radicand longer."""
+def square_part(n, primes):
+    """Takes a product of primes, and returns s and r with n = s * s * r, where none of their
+    squares divides r. Another square that's missed only makes a radicand longer."""
     whole = isqrt(n)
     if whole * whole == n:
         return whole, 1
 
-    part, rest, once = 1, 1, gcd(n, SMALL_PRIMES)
+    part, rest, once = 1, 1, gcd(n, primes)
     while once > 1:
         twice = gcd(n // once, once)
         n //= once * twice
@@ -518,7 +522,7 @@ def find_square_root(radicands, a):
 
 
 def pull_out_square(a):
-    factor, rest = Calculation().pull_out_square(decode(a))
+    factor, rest = Calculation().pull_out_square(decode(a), SMALL_PRIMES)
     return encode(factor), encode(rest)
 
 

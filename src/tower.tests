@@ -199,6 +199,19 @@ test "a root that needn't be nested isn't, whichever roots came first" (stretche
   expect_no_small_squares(tower)
 }
 
+test "an unnested root has a short radicand" {
+  // These are roots as a circle needs them, to cross a line through its center. Two bring a prime
+  // above 10,000, which later radii have below the line, beside a large square.
+  var tower = Tower.new(), x = whole(1)
+  for n in [2, 57_322, 1937, 93_809, 3] {
+    root = tower.square_root(tower.multiply(tower.square(x), whole(n)))
+    x = tower.divide(root, whole(2 * n).minus(root))
+  }
+
+  // √57322 is written with the √2 that came before it.
+  expect tower.radicands == [2, 28_661, 1937, 93_809, 3].map(n => whole(n))
+}
+
 test "a root that has to be nested still is, even if its radicand's norms are squares" {
   var tower = Tower.new()
   (two, three) = (tower.square_root(whole(2)), tower.square_root(whole(3)))

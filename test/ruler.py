@@ -1,5 +1,5 @@
 #!/usr/bin/env python3
-"""Marks a ruler in 32 parts by the school method, where each free radius brings a root of its own."""
+"""Marks a ruler in 32 parts by the school method, where each free radius brings a new root."""
 import os
 import subprocess
 
