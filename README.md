@@ -33,7 +33,8 @@ above ends:
 
 A figure whose coordinates can all be written with fractions and square roots of whole numbers is never
 called too deep. `--formulas` lists no nested root for it, unless one length mixes so many roots, about
-11, that finding its plain form is too much work.
+11, that finding its plain form is too much work. That root stays nested, and the claims are still
+judged. If the figure then goes past 6 deep, it's undecided for too much arithmetic.
 
 ## Rounding for a ruler
 `--places N`, with N from 0 to 12, rounds each coordinate, each free radius and each number after
