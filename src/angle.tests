@@ -1,6 +1,5 @@
 import ./estimate
-
-fn at(x: Int, y: Int) -> Point { Point { x: Number.from_int(x), y: Number.from_int(y) } }
+import ./helpers { at, written }
 
 fn from_axis(toward: Point, times: Int) -> Angle {
   Angle.between(Tower.new(), at(1, 0), toward, Ratio.whole(times))
@@ -34,8 +33,6 @@ test "whole turns aren't forgotten" {
   expect are_equal(Tower.new(), nine_eighths, Angle.degrees(Ratio.whole(405)))
   expect not are_equal(Tower.new(), nine_eighths, Angle.degrees(Ratio.whole(each(45, 225, 765))))
 }
-
-fn written(text: Str) -> Ratio { Ratio.parse(text) else panic("it's a number") }
 
 test "two angles differ by just their gap, taken in the right order" {
   // The angles of (2, 1) and (1, 3) aren't fractions of a degree, but they're 45° apart.

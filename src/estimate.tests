@@ -1,11 +1,9 @@
-import ./ratio { Ratio }
+import ./helpers { written }
 
-fn shown(text: Str) -> Text {
-  decimal(Tower.new(), (Ratio.parse(text) else panic("it's a number")).number())
-}
+fn shown(text: Str) -> Text { decimal(Tower.new(), written(text).number()) }
 
 test "a number is rounded to six digits" {
-  for (written, expected) in [
+  for (number, expected) in [
     ("0", "0"),
     ("1", "1"),
     ("0.1", "0.1"),
@@ -18,7 +16,7 @@ test "a number is rounded to six digits" {
     ("0.000001", "0.000001"),
     ("0.00000012345678", "1.23457 × 10^-7"),
   ] {
-    expect shown(written) == expected
+    expect shown(number) == expected
   }
 }
 

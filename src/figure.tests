@@ -1,3 +1,4 @@
+import ./helpers { at }
 import ./reader
 
 // The circle c passes through B, C and (-3, -4), and d touches it at (5, 0).
@@ -14,8 +15,6 @@ const start = """
   """
 
 fn figure_of(lines: Str) -> Figure { draw(reader.read("{start}\n{lines}").steps, Try {}).0 }
-
-fn at(x: Int, y: Int) -> Point { Point { x: Number.from_int(x), y: Number.from_int(y) } }
 
 test "each choice picks its point, whichever curve is named first" {
   curves = each("c meets AB", "AB meets c")

@@ -1,6 +1,6 @@
-fn at(x: Int, y: Int) -> Point { Point { x: Number.from_int(x), y: Number.from_int(y) } }
+import ./helpers { at, line_through }
 
-fn line(a: Point, b: Point) -> Curve { :line(Line.through(a, b) else panic("the points differ")) }
+fn line(a: Point, b: Point) -> Curve { :line(line_through(a, b)) }
 
 fn circle(take center: Point, radius_squared: Int) -> Curve {
   :circle(Circle { center, radius_squared: Number.from_int(radius_squared) })

@@ -1,11 +1,8 @@
 import ./figure
 import ./geometry { cross, distance_squared, dot }
+import ./helpers { at, line_through }
 import ./reader
 import ./worksheet { Try, Worksheet }
-
-fn at(x: Int, y: Int) -> Point { Point { x: Number.from_int(x), y: Number.from_int(y) } }
-
-fn line(a: Point, b: Point) -> Line { Line.through(a, b) else panic("the points differ") }
 
 // Returns the bands that the first five tries give to the choice that has this many before it.
 fn bands_of(choices_made: Size) -> List<Int> {
@@ -89,7 +86,7 @@ test "a free point obeys its words exactly" (
 }
 
 test "a free point steps around earlier points that are just where it would go" {
-  base = line(at(0, 0), at(3, 4))
+  base = line_through(at(0, 0), at(3, 4))
   region = each(Region.between(base), Region.off(base), Region.on(at(0, 0), at(3, 4)))
   try_number = each(0..worksheet.most_tries)
   var earlier = List<Point>()

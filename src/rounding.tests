@@ -1,4 +1,4 @@
-fn written(text: Str) -> Ratio { Ratio.parse(text) else panic("it's a number") }
+import ./helpers { written }
 
 test "a coordinate keeps its zeros, and rounds away from zero only from halfway" {
   for (number, places, expected, negated) in [

@@ -1,5 +1,6 @@
 import big { Integer }
 import ./geometry { Point }
+import ./helpers { at, written }
 import ./ratio { Ratio }
 
 fn lengths(first_squared: Int, second_squared: Int) -> Comparison {
@@ -61,13 +62,13 @@ fn turned(tower: Tower, u: Point, v: Point) -> Point {
 test "every whole number of degrees that can be drawn is confirmed, and a hair more misses" {
   set_time_limit(120s)
   var tower = Tower.new()
-  east = Point { x: Number.from_int(1), y: Number.from_int(0) }
+  east = at(1, 0)
   for index, direction in whole_degree_directions(edit tower) {
     drawn = Angle.between(tower, east, direction, Ratio.whole(1))
     degrees = 3 * (index + 1)
     expect judge(tower, :angles(drawn, Angle.degrees(Ratio.whole(degrees)))) == :confirmed
 
-    more = Ratio.parse("{degrees}.{"0".repeat(69)}1") else panic("it's a number")
+    more = written("{degrees}.{"0".repeat(69)}1")
     expect judge(tower, :angles(drawn, Angle.degrees(more))) is :missed(miss)
       and miss.gap.is_negative()
       and miss.gap.size_text() == "1 × 10^-70"
@@ -77,7 +78,7 @@ test "every whole number of degrees that can be drawn is confirmed, and a hair m
 test "equal angles that are too much work to compare are undecided, and not wrong" {
   set_time_limit(120s)
   huge = Number.whole(Integer.from_int(1).shl(500_000))
-  east = Point { x: Number.from_int(1), y: Number.from_int(0) }
+  east = at(1, 0)
   drawn = Angle.between(Tower.new(), east, Point { x: huge, y: huge }, Ratio.whole(1))
   stated = Angle.degrees(Ratio.whole(45))
   expect not is_plainly_apart(Tower.new(), :angles(drawn, stated))
