@@ -1,13 +1,8 @@
 // These tests run the real main, and the real Python, on a simulated machine.
 import server/scenarios { CommandResult, run_command, write_file }
-import ./samples
+import ./samples { base, equilateral, halvings }
 
-const triangle = """
-  given A = (0, 0)
-  given B = (1, 0)
-  circle c center A through B
-  circle d center B through A
-  point C where c meets d, upper
+const triangle = equilateral("1, 0") + """
   line AC
   point D where AC meets d, not A
   claim AB = BC
@@ -129,9 +124,7 @@ fn refusal(message: Str) -> CommandResult {
   CommandResult { exit_code: 2, stderr: "compass: {message}\n" }
 }
 
-const apex_problem = """
-  given A = (0, 0)
-  given B = (2, 0)
+const apex_problem = base("2, 0") + """
   circle c center A through B
   claim AC = BC
   claim C is on c
@@ -242,15 +235,17 @@ const midpoint_problem = """
 
   """
 
-const midpoint_method = """
-  circle c center A through B
-  circle d center B through A
-  point P where c meets d, upper
-  point Q where c meets d, not P
-  line PQ
-  point M where PQ meets AB
-
+fn midpoint_method(name: Str) -> Text {
   """
+    circle c center A through B
+    circle d center B through A
+    point P where c meets d, upper
+    point Q where c meets d, not P
+    line PQ
+    point {name} where PQ meets AB
+
+    """
+}
 
 test "a figure that can't be done lists its points so far" with scenarios {
   stdout = """
@@ -266,7 +261,7 @@ test "a figure that can't be done lists its points so far" with scenarios {
     """
 
   with_tool(() => {
-    expect run_with_problem(midpoint_problem, midpoint_method)
+    expect run_with_problem(midpoint_problem, midpoint_method("M"))
       == CommandResult { exit_code: 2, stdout }
   })
 }
@@ -294,7 +289,7 @@ test "a child can't give the answer, or leave it out" with scenarios {
   with_tool(() => {
     expect run_with_problem(midpoint_problem, "# The middle is here.\ngiven M = (2, 0)\n")
       == refusal(`line 2: after "given": only the problem may give a point`)
-    expect run_with_problem(midpoint_problem, midpoint_method.replace("point M", "point N"))
+    expect run_with_problem(midpoint_problem, midpoint_method("N"))
       == refusal(`problem line 4: after "claim M": there's no point M yet`)
   })
 }
@@ -313,17 +308,6 @@ test "several figures need a claim, and are correct if it's true in them all" wi
     expect run_command("", input: figures) == refusal("the worksheet has no claim")
     expect run_command("", input: figures + "claim AB = 5") == CommandResult { stdout }
   })
-}
-
-// Halves the angle PAB seven times, which is too deep if P is (1, 1), and not if it's (0, 1).
-fn halvings(claimed_share: Str) -> Text {
-  var text = "given A = (0, 0)\ngiven B = (1, 0)\ngiven P = (1, 1) or (0, 1)\nline AB\n"
-  for n in 1..=7 {
-    center = if n == 1 { "A" } else { "V{n - 1}" }
-    text.add("circle c{n} center {center} through P\npoint V{n} where c{n} meets AB, left\n")
-  }
-
-  text + "claim angle PV7B = {claimed_share} angle PAB\n"
 }
 
 test "a miss counts even if another figure is too deep" with scenarios {
@@ -350,8 +334,9 @@ test "a miss counts even if another figure is too deep" with scenarios {
 
     """
 
+  input = halvings("(1, 1) or (0, 1)", 7) + "claim angle PV7B = 1/100 angle PAB\n"
   with_tool(() => {
-    expect run_command("", input: halvings("1/100")) == CommandResult { exit_code: 1, stdout }
+    expect run_command("", input: input) == CommandResult { exit_code: 1, stdout }
   })
 }
 
@@ -364,8 +349,9 @@ test "a method that's too deep in one figure, and right in the other, is undecid
 
     """
 
+  input = halvings("(1, 1) or (0, 1)", 7) + "claim angle PV7B = 1/128 angle PAB\n"
   with_tool(() => {
-    run = run_command("", input: halvings("1/128"))
+    run = run_command("", input: input)
     expect run.exit_code == 3 and run.stdout.ends_with(ending)
     expect run.stdout.contains(" deep).\nFigure 2: confirmed exactly.\n\nPoints, to 6 digits:\n")
   })
@@ -403,7 +389,7 @@ test "what holds for any points is confirmed with free ones" with scenarios {
 }
 
 test "a free point is marked, and is the same on every run" with scenarios {
-  free = "given A = (0, 0)\ngiven B = (1, 0)\npoint P anywhere between A and B\n"
+  free = base("1, 0") + "point P anywhere between A and B\n"
   with_tool(() => {
     run = run_command("--formulas", input: free + "claim AP = PB")
     expect run.exit_code == 1 and run.stdout.contains("\n  P = (547/1009, 0), free\n")
@@ -455,15 +441,6 @@ test "free radii are listed after the points, in decimals" with scenarios {
   })
 }
 
-const apex = """
-  given A = (0, 0)
-  given B = (4, 0)
-  circle c center A through B
-  circle d center B through A
-  point C where c meets d, upper
-
-  """
-
 test "coordinates can be rounded to more places than six digits hold" with scenarios {
   stdout = """
     Points, to 12 places:
@@ -479,7 +456,7 @@ test "coordinates can be rounded to more places than six digits hold" with scena
     """
 
   with_tool(() => {
-    expect run_command("--places 12", input: apex + "claim angle ACB = 60\n")
+    expect run_command("--places 12", input: equilateral("4, 0") + "claim angle ACB = 60\n")
       == CommandResult { stdout }
   })
 }
@@ -499,7 +476,7 @@ test "a figure that can't be done has its points rounded" with scenarios {
 
   with_tool(() => {
     write_file("set.txt", midpoint_problem)
-    expect run_command("--places 3 --problem set.txt", input: midpoint_method)
+    expect run_command("--places 3 --problem set.txt", input: midpoint_method("M"))
       == CommandResult { exit_code: 2, stdout }
   })
 }
@@ -507,14 +484,14 @@ test "a figure that can't be done has its points rounded" with scenarios {
 test "places that aren't a whole number from 0 to 12 are refused" with scenarios {
   with_tool(() => {
     for places in ["13", "-1", "2.5", "two", "99999999999999999999", ""] {
-      run = run_command("--places {places}", input: apex + "claim AC = BC\n")
+      run = run_command("--places {places}", input: equilateral("4, 0") + "claim AC = BC\n")
       expect run.exit_code == 2 and run.stdout == "" and run.stderr.lines()[0].contains("--places")
     }
   })
 }
 
 test "each number after about is rounded, and claims are quoted as written" with scenarios {
-  input = apex + """
+  input = equilateral("4, 0") + """
     point D where c meets d, not C
     line AB
     line CD
@@ -582,7 +559,7 @@ test "with no places there's no decimal point, and large numbers are written in 
 }
 
 test "formulas stay exact when the other numbers are rounded" with scenarios {
-  input = apex + """
+  input = equilateral("4, 0") + """
     point D where c meets d, not C
     claim CD = 2 AB
 
@@ -718,13 +695,11 @@ test "what holds however free points are paired is confirmed" with scenarios {
   })
 }
 
-const base = "given A = (0, 0)\ngiven B = (4, 0)\n"
-
 test "a second problem is refused, so that the first one's claim isn't dropped" with scenarios {
   with_tool(() => {
-    write_file("first.txt", base + "claim angle BAC = 45\n")
-    write_file("second.txt", base + "claim AC = BC\n")
-    write_file("child.txt", apex.trim_prefix(base))
+    write_file("first.txt", base("4, 0") + "claim angle BAC = 45\n")
+    write_file("second.txt", base("4, 0") + "claim AC = BC\n")
+    write_file("child.txt", samples.apex_steps)
     run = run_command("--problem first.txt --problem second.txt child.txt")
     expect run.exit_code == 2 and run.stdout == "" and run.stderr.lines()[0].contains("--problem")
   })
@@ -749,7 +724,7 @@ test "a problem that's named is judged, unless the command is refused for naming
 
       if argument is :problem | :joined_problem {
         claims.push("AB = {5 + index}")
-        write_file("set{index}.txt", "{base}claim AB = {5 + index}")
+        write_file("set{index}.txt", "{base("4, 0")}claim AB = {5 + index}")
       }
     }
 
@@ -791,7 +766,7 @@ test "everyday lengths give plain formulas" with scenarios {
 
         """
 
-      input = apex.replace("4, 0", end) + "claim AC = BC\n"
+      input = equilateral(end) + "claim AC = BC\n"
       expect run_command("--formulas", input: input) == CommandResult { stdout }
     }
   })
@@ -863,20 +838,14 @@ test "a figure with seven roots, and none inside another, is judged" with scenar
 }
 
 test "a step that can't be done leaves no nested root in a figure that needs none" with scenarios {
-  input = samples.nested(1) + """
-    given Z = (0, 1) or (0, 2)
-    circle e center A through X1
-    point P where e meets BU
-    claim A = A
-    """
-
+  start = samples.nested(1) + "given Z = (0, 1) or (0, 2)\ncircle e center A through X1\n"
   with_tool(() => {
-    run = run_command("--formulas", input: input)
+    run = run_command("--formulas", input: start + "point P where e meets BU\nclaim A = A")
     expect run.exit_code == 2 and run.stdout.contains("  X1 = (1 + √3, 0)\n")
     expect not run.stdout.contains("Nested roots")
-    expect run_command(
-      "--formulas",
-      input: input.replace("meets BU\n", "meets BU, upper\nline AA\n"),
-    ).stdout.contains("Nested roots:\n  r1 = √(3 + 2√3)\n")
+
+    stopped_later = start + "point P where e meets BU, upper\nline AA\nclaim A = A"
+    expect run_command("--formulas", input: stopped_later).stdout
+      .contains("Nested roots:\n  r1 = √(3 + 2√3)\n")
   })
 }

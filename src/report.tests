@@ -1,13 +1,9 @@
 import big { Integer }
 import ./reader
+import ./samples { base, equilateral }
 
 // ABC is an equilateral triangle, and D is C's mirror image. M is the middle of AB.
-const figure_lines = """
-  given A = (0, 0)
-  given B = (2, 0)
-  circle c center A through B
-  circle d center B through A
-  point C where c meets d, upper
+const figure_lines = equilateral("2, 0") + """
   point D where c meets d, lower
   line AB
   line CD
@@ -15,11 +11,13 @@ const figure_lines = """
   given E = (5, 0)
   """
 
-// Returns what the report says of one claim.
-fn said_of(words: Str, places: Places? = none) -> Text {
-  outcome = check.check(reader.read("{figure_lines}\nclaim {words}"))
+// Returns what the report says of one claim about the figure that these steps draw.
+fn said_in(steps: Str, words: Str, places: Places? = none) -> Text {
+  outcome = check.check(reader.read("{steps}\nclaim {words}"))
   ruling_line(outcome.rulings[0], outcome, places).trim_prefix("{words}: ")
 }
+
+fn said_of(words: Str, places: Places? = none) -> Text { said_in(figure_lines, words, places) }
 
 test "true claims about angles are confirmed" {
   words = each(
@@ -83,19 +81,15 @@ test "a false claim about points and lines says how far it misses" {
   expect said_of(each("A is on MM", "AB is parallel to CC")) fails figure.Impasse { .. }
 }
 
-// Returns what the report says of one claim, when C is `rise` above the far end of AB.
-fn said_of_sliver(rise: Str, words: Str) -> Text {
-  sheet = "given A = (0, 0)\ngiven B = (1, 0)\ngiven C = (1, {rise})\nclaim {words}"
-  outcome = check.check(reader.read(sheet))
-  ruling_line(outcome.rulings[0], outcome, none).trim_prefix("{words}: ")
-}
+// C is `rise` above the far end of AB.
+fn sliver(rise: Str) -> Text { base("1, 0") + "given C = (1, {rise})" }
 
 test "equal angles are confirmed, even if they're too thin to measure" {
-  expect said_of_sliver("1/1{"0".repeat(60_000)}", "angle BAC = angle CAB") == "confirmed exactly."
+  expect said_in(sliver("1/1{"0".repeat(60_000)}"), "angle BAC = angle CAB") == "confirmed exactly."
 }
 
 test "a miss is reported, even if the first quantity is too small to measure" {
-  expect said_of_sliver("1/1{"0".repeat(75_000)}", "BC = 1")
+  expect said_in(sliver("1/1{"0".repeat(75_000)}"), "BC = 1")
     == "misses. The first length is too short by about 1."
 }
 

@@ -1,5 +1,30 @@
 // Worksheets that several modules' tests use.
 
+// Gives A at the origin, and B at a place such as "4, 0".
+pub fn base(end: Str) -> Text { "given A = (0, 0)\ngiven B = ({end})\n" }
+
+// Raises C over the base, so that ABC is an equilateral triangle.
+pub const apex_steps = """
+  circle c center A through B
+  circle d center B through A
+  point C where c meets d, upper
+
+  """
+
+pub fn equilateral(end: Str) -> Text { base(end) + apex_steps }
+
+// Halves the angle PAB so many times, which gives the angles PV1B, PV2B and so on. Seven times is
+// too deep if P is at (1, 1), and not if it's at (0, 1).
+pub fn halvings(places_of_p: Str, count: Int) -> Text {
+  var text = "{base("1, 0")}given P = {places_of_p}\nline AB\n"
+  for n in 1..=count {
+    center = if n == 1 { "A" } else { "V{n - 1}" }
+    text.add("circle c{n} center {center} through P\npoint V{n} where c{n} meets AB, left\n")
+  }
+
+  text
+}
+
 // Each circle through A about the last point crosses the upright at B. That takes the height from
 // x to √(x² + 2x), and the next circle lays that height along the base.
 pub fn nested(depth: Int) -> Text {
