@@ -1,6 +1,9 @@
-// These tests run the real main, and the real Python, on a simulated machine.
+// These tests run the real main, and the real Python, on a simulated machine. Those of one option
+// or one kind of worksheet are in command/, and use the helpers here.
 import server/scenarios { CommandResult, run_command, write_file }
-import ./samples { base, equilateral, halvings }
+import ./samples {
+  base, bisector_problem, equilateral, halvings, median, midpoint_method, midpoint_problem,
+}
 
 const triangle = equilateral("1, 0") + """
   line AC
@@ -9,8 +12,18 @@ const triangle = equilateral("1, 0") + """
 
   """
 
-fn with_tool(scene: fn()) {
+pub fn with_tool(scene: fn()) {
   scenarios.run(main, autostart: false, files: [("triangle.txt", triangle)], scene)
+}
+
+pub fn run_with_problem(problem: Str, method: Str) -> CommandResult {
+  write_file("set.txt", problem)
+  write_file("child.txt", method)
+  run_command("--problem set.txt child.txt")
+}
+
+pub fn refusal(message: Str) -> CommandResult {
+  CommandResult { exit_code: 2, stderr: "compass: {message}\n" }
 }
 
 test "a worksheet is read from a file or from standard input" with scenarios {
@@ -111,202 +124,6 @@ test "a worksheet with no claim isn't called correct" with scenarios {
 test "coordinates can be written exactly" with scenarios {
   with_tool(() => {
     expect run_command("--formulas triangle.txt").stdout.contains("  C = (1/2, √3/2)\n")
-  })
-}
-
-fn run_with_problem(problem: Str, method: Str) -> CommandResult {
-  write_file("set.txt", problem)
-  write_file("child.txt", method)
-  run_command("--problem set.txt child.txt")
-}
-
-fn refusal(message: Str) -> CommandResult {
-  CommandResult { exit_code: 2, stderr: "compass: {message}\n" }
-}
-
-const apex_problem = base("2, 0") + """
-  circle c center A through B
-  claim AC = BC
-  claim C is on c
-
-  """
-
-test "a problem's claims are judged first, and then the child's" with scenarios {
-  method =
-    "circle d center B same radius as c\npoint C where c meets d, upper\nclaim angle BAC = 45\n"
-  stdout = """
-    Points, to 6 digits:
-      A = (0, 0), given
-      B = (2, 0), given
-      C = (1, 1.73205)
-
-    Claims:
-      AC = BC: confirmed exactly.
-      C is on c: confirmed exactly.
-      angle BAC = 45: misses. The first angle is about 60 degrees, which is too wide by about 15 degrees.
-
-    NOT CORRECT: 1 of 3 claims missed.
-
-    """
-
-  with_tool(() => {
-    expect run_with_problem(apex_problem, method) == CommandResult { exit_code: 1, stdout }
-    expect run_command("--problem set.txt", input: method) == CommandResult { exit_code: 1, stdout }
-  })
-}
-
-test "a message says when its line is the problem's" with scenarios {
-  with_tool(() => {
-    expect run_with_problem(apex_problem + "line AA", "point C where c meets c")
-      == refusal("problem line 6: these are the same point, so they don't fix a line")
-    expect run_with_problem(apex_problem, "point C where c meets c")
-      == refusal("line 1: these two lie on top of each other, so they meet everywhere")
-    expect run_with_problem(
-      apex_problem + "claim angle ABC = 60",
-      "line AB\npoint C where c meets AB, right",
-    ) == refusal("problem line 6: B and C are the same point, so they don't fix a direction")
-    expect run_with_problem(samples.nested(7) + "claim AB = 1", "").stdout
-      .contains("\nUNDECIDED: problem line 32 needs square roots")
-  })
-}
-
-test "a problem that's missing, or claims nothing, is refused" with scenarios {
-  with_tool(() => {
-    expect run_command("--problem x triangle.txt") == refusal("\"x\": no such file or folder")
-    expect run_with_problem("given A = (0, 0)", "claim A = A")
-      == refusal("the problem has no claim")
-  })
-}
-
-const bisector_problem = """
-  # Bisect angle BAC. Call a point on the bisector X.
-  given A = (0, 0)
-  given B = (4, 0)
-  given C = (0, 4) or (1, 3) or (-4, 3)
-  line AB
-  line AC
-  claim angle BAX = angle CAX
-
-  """
-
-const median = """
-  line BC
-  circle c center B through C
-  circle d center C through B
-  point P where c meets d, farther from A
-  point Q where c meets d, not P
-  line PQ
-  point X where PQ meets BC
-  """
-
-test "a median passes as an angle bisector only in the lucky figure" with scenarios {
-  stdout = """
-    Figure 1: confirmed exactly.
-    Figure 2: misses.
-    Figure 3: misses.
-
-    Points, to 6 digits:
-      A = (0, 0), given
-      B = (4, 0), given
-      C = (1, 3), given
-      P = (5.09808, 4.09808)
-      Q = (-0.0980762, -1.09808)
-      X = (2.5, 1.5)
-
-    Claims:
-      angle BAX = angle CAX: misses. The first angle is about 30.9638 degrees, which is too narrow by about 9.63754 degrees.
-
-    NOT CORRECT: the method misses in figure 2.
-
-    """
-
-  with_tool(() => {
-    expect run_with_problem(bisector_problem, median) == CommandResult { exit_code: 1, stdout }
-    expect run_command("--formulas --problem set.txt child.txt").stdout
-      .contains("  X = (5/2, 3/2)\n")
-  })
-}
-
-const midpoint_problem = """
-  given A = (0, 0)
-  given B = (4, 0) or (0, 4)
-  line AB
-  claim M is the midpoint of AB
-
-  """
-
-fn midpoint_method(name: Str) -> Text {
-  """
-    circle c center A through B
-    circle d center B through A
-    point P where c meets d, upper
-    point Q where c meets d, not P
-    line PQ
-    point {name} where PQ meets AB
-
-    """
-}
-
-test "a figure that can't be done lists its points so far" with scenarios {
-  stdout = """
-    Figure 1: confirmed exactly.
-    Figure 2: can't be done (line 3: these two meet twice, and the choice fits both points equally well).
-
-    Points, to 6 digits:
-      A = (0, 0), given
-      B = (0, 4), given
-
-    NOT CHECKED: the method can't be done in figure 2.
-
-    """
-
-  with_tool(() => {
-    expect run_with_problem(midpoint_problem, midpoint_method("M"))
-      == CommandResult { exit_code: 2, stdout }
-  })
-}
-
-test "a claim with no direction in one figure can't be done there" with scenarios {
-  input = "given A = (0, 0)\ngiven B = (0, 0) or (1, 0)\nclaim A is on AB"
-  stdout = """
-    Figure 1: can't be done (line 3: A and B are the same point, so they don't fix a direction).
-    Figure 2: confirmed exactly.
-
-    Points, to 6 digits:
-      A = (0, 0), given
-      B = (0, 0), given, exactly the same point as A
-
-    NOT CHECKED: the method can't be done in figure 1.
-
-    """
-
-  with_tool(() => {
-    expect run_command("", input: input) == CommandResult { exit_code: 2, stdout }
-  })
-}
-
-test "a child can't give the answer, or leave it out" with scenarios {
-  with_tool(() => {
-    expect run_with_problem(midpoint_problem, "# The middle is here.\ngiven M = (2, 0)\n")
-      == refusal(`line 2: after "given": only the problem may give a point`)
-    expect run_with_problem(midpoint_problem, midpoint_method("N"))
-      == refusal(`problem line 4: after "claim M": there's no point M yet`)
-  })
-}
-
-test "several figures need a claim, and are correct if it's true in them all" with scenarios {
-  figures = "given A = (0, 0)\ngiven B = (3, 4) or (5, 0)\n"
-  stdout = """
-    Figure 1: confirmed exactly.
-    Figure 2: confirmed exactly.
-
-    CORRECT: every claim is exactly true in every figure tried.
-
-    """
-
-  with_tool(() => {
-    expect run_command("", input: figures) == refusal("the worksheet has no claim")
-    expect run_command("", input: figures + "claim AB = 5") == CommandResult { stdout }
   })
 }
 
@@ -692,50 +509,6 @@ test "what holds however free points are paired is confirmed" with scenarios {
 
   with_tool(() => {
     expect run_command("", input: input) == CommandResult { stdout: one_figure_confirmed }
-  })
-}
-
-test "a second problem is refused, so that the first one's claim isn't dropped" with scenarios {
-  with_tool(() => {
-    write_file("first.txt", base("4, 0") + "claim angle BAC = 45\n")
-    write_file("second.txt", base("4, 0") + "claim AC = BC\n")
-    write_file("child.txt", samples.apex_steps)
-    run = run_command("--problem first.txt --problem second.txt child.txt")
-    expect run.exit_code == 2 and run.stdout == "" and run.stderr.lines()[0].contains("--problem")
-  })
-}
-
-type Argument = problem | joined_problem | places | formulas
-type Arguments = List<Argument> where it.size <= 5
-
-test "a problem that's named is judged, unless the command is refused for naming several" (
-  before: Arguments,
-  after: Arguments,
-) with scenarios {
-  with_tool(() => {
-    var words = List<Text>(), claims = List<Text>()
-    for index, argument in before + after {
-      words.push(match argument {
-        :problem => "--problem set{index}.txt"
-        :joined_problem => "--problem=set{index}.txt"
-        :places => "--places {index}"
-        :formulas => "--formulas"
-      })
-
-      if argument is :problem | :joined_problem {
-        claims.push("AB = {5 + index}")
-        write_file("set{index}.txt", "{base("4, 0")}claim AB = {5 + index}")
-      }
-    }
-
-    write_file("child.txt", "line AB")
-    words.insert(before.size, "child.txt")
-    run = run_command(words.join(" "))
-    if claims.size > 1 {
-      expect run.exit_code == 2 and run.stdout == "" and run.stderr.lines()[0].contains("--problem")
-    } else {
-      expect claims.all(said => run.exit_code == 1 and run.stdout.contains("  {said}: misses."))
-    }
   })
 }
 

@@ -45,3 +45,46 @@ pub fn nested(depth: Int) -> Text {
 
   text
 }
+
+pub const bisector_problem = """
+  # Bisect angle BAC. Call a point on the bisector X.
+  given A = (0, 0)
+  given B = (4, 0)
+  given C = (0, 4) or (1, 3) or (-4, 3)
+  line AB
+  line AC
+  claim angle BAX = angle CAX
+
+  """
+
+// A wrong method for that problem, which only works where AB and AC are equal.
+pub const median = """
+  line BC
+  circle c center B through C
+  circle d center C through B
+  point P where c meets d, farther from A
+  point Q where c meets d, not P
+  line PQ
+  point X where PQ meets BC
+  """
+
+pub const midpoint_problem = """
+  given A = (0, 0)
+  given B = (4, 0) or (0, 4)
+  line AB
+  claim M is the midpoint of AB
+
+  """
+
+// Gives the middle of AB this name. It can't be done where AB is upright.
+pub fn midpoint_method(name: Str) -> Text {
+  """
+    circle c center A through B
+    circle d center B through A
+    point P where c meets d, upper
+    point Q where c meets d, not P
+    line PQ
+    point {name} where PQ meets AB
+
+    """
+}
