@@ -1,11 +1,9 @@
 // These tests run the real main, and the real Python, on a simulated machine. Those of one option
 // or one kind of worksheet are in command/, and use the helpers here.
 import server/scenarios { CommandResult, run_command, write_file }
-import ./samples {
-  base, bisector_problem, equilateral, halvings, median, midpoint_method, midpoint_problem,
-}
+import ./samples { base, bisector_problem, equilateral, median, midpoint_method, midpoint_problem }
 
-const triangle = equilateral("1, 0") + """
+pub const triangle = equilateral("1, 0") + """
   line AC
   point D where AC meets d, not A
   claim AB = BC
@@ -75,45 +73,6 @@ test "a claim that only looks right is shown how far it misses" with scenarios {
   })
 }
 
-test "a construction that's too deep names its line, and judges no claim" with scenarios {
-  // The first claim is true and the second is false, and neither needs the deep point.
-  input = samples.nested(7) + "claim AB = 1\nclaim AB = 2\n"
-  ending = """
-      X6 = (7.10636, 0)
-
-    Claims:
-      AB = 1: undecided.
-      AB = 2: undecided.
-
-    UNDECIDED: line 32 needs square roots nested more than 6 deep. The construction may still be right.
-
-    """
-
-  with_tool(() => {
-    run = run_command("", input: input)
-    expect run.exit_code == 3 and run.stderr == "" and run.stdout.ends_with(ending)
-  })
-}
-
-test "a claim that's too much work says so, and the others are still judged" with scenarios {
-  huge = "AB = 1{"0".repeat(300_000)}"
-  undecided = "  {huge}: undecided. It needs more arithmetic than the checker can do.\n"
-  with_tool(() => {
-    alone = run_command("", input: "{triangle}claim {huge}")
-    expect alone.exit_code == 3
-    expect alone.stdout.ends_with("""
-        AB = BC: confirmed exactly.
-      {undecided}
-      UNDECIDED: not every claim could be checked. The construction may still be right.
-
-      """)
-
-    with_miss = run_command("", input: "{triangle}claim {huge}\nclaim AB = 2")
-    expect with_miss.exit_code == 1 and with_miss.stdout.contains(undecided)
-    expect with_miss.stdout.ends_with("\nNOT CORRECT: 1 of 3 claims missed.\n")
-  })
-}
-
 test "a worksheet with no claim isn't called correct" with scenarios {
   with_tool(() => {
     expect run_command("", input: "")
@@ -124,137 +83,6 @@ test "a worksheet with no claim isn't called correct" with scenarios {
 test "coordinates can be written exactly" with scenarios {
   with_tool(() => {
     expect run_command("--formulas triangle.txt").stdout.contains("  C = (1/2, √3/2)\n")
-  })
-}
-
-test "a miss counts even if another figure is too deep" with scenarios {
-  stdout = """
-    Figure 1: undecided (line 18 needs square roots nested more than 6 deep).
-    Figure 2: misses.
-
-    Points, to 6 digits:
-      A = (0, 0), given
-      B = (1, 0), given
-      P = (0, 1), given
-      V1 = (-1, 0)
-      V2 = (-2.41421, 0)
-      V3 = (-5.02734, 0)
-      V4 = (-10.1532, 0)
-      V5 = (-20.3555, 0)
-      V6 = (-40.7355, 0)
-      V7 = (-81.4832, 0)
-
-    Claims:
-      angle PV7B = 1/100 angle PAB: misses. The first angle is about 0.703125 degrees, which is too narrow by about 0.196875 degrees.
-
-    NOT CORRECT: the method misses in figure 2.
-
-    """
-
-  input = halvings("(1, 1) or (0, 1)", 7) + "claim angle PV7B = 1/100 angle PAB\n"
-  with_tool(() => {
-    expect run_command("", input: input) == CommandResult { exit_code: 1, stdout }
-  })
-}
-
-test "a method that's too deep in one figure, and right in the other, is undecided" with scenarios {
-  ending = """
-    Claims:
-      angle PV7B = 1/128 angle PAB: undecided.
-
-    UNDECIDED: figure 1 couldn't be checked. The method may still be right.
-
-    """
-
-  input = halvings("(1, 1) or (0, 1)", 7) + "claim angle PV7B = 1/128 angle PAB\n"
-  with_tool(() => {
-    run = run_command("", input: input)
-    expect run.exit_code == 3 and run.stdout.ends_with(ending)
-    expect run.stdout.contains(" deep).\nFigure 2: confirmed exactly.\n\nPoints, to 6 digits:\n")
-  })
-}
-
-test "what holds for any points is confirmed with free ones" with scenarios {
-  input = """
-    given O = (0, 0)
-    given A = (3, 4)
-    circle c center O through A
-    line OA
-    point B where c meets OA, not A
-    point P anywhere on c
-    point Q anywhere between A and B
-    point R anywhere off AB
-    circle d center A through R
-    circle e center B through R
-    point S where d meets e, not R
-    claim angle APB = 90
-    claim angle AQB = 180
-    claim QR = QS
-    claim RS is perpendicular to AB
-    """
-
-  stdout = """
-    Figure 1: confirmed exactly.
-
-    CORRECT: every claim is exactly true in every figure tried.
-
-    """
-
-  with_tool(() => {
-    expect run_command("", input: input) == CommandResult { stdout }
-  })
-}
-
-test "a free point is marked, and is the same on every run" with scenarios {
-  free = base("1, 0") + "point P anywhere between A and B\n"
-  with_tool(() => {
-    run = run_command("--formulas", input: free + "claim AP = PB")
-    expect run.exit_code == 1 and run.stdout.contains("\n  P = (547/1009, 0), free\n")
-    expect run_command("", input: free) == refusal("the worksheet has no claim")
-  })
-}
-
-test "the school method bisects every angle, whatever its radii" with scenarios {
-  input = """
-    circle c center A any radius
-    point P where c meets AB, nearer to B
-    point Q where c meets AC, nearer to C
-    circle d center P any radius over 1/2 PQ
-    circle e center Q same radius as d
-    point X where d meets e, farther from A
-    claim XP = XQ
-    """
-
-  stdout = """
-    Figure 1: confirmed exactly.
-    Figure 2: confirmed exactly.
-    Figure 3: confirmed exactly.
-
-    CORRECT: every claim is exactly true in every figure tried.
-
-    """
-
-  with_tool(() => {
-    write_file("set.txt", bisector_problem)
-    expect run_command("--problem set.txt", input: input) == CommandResult { stdout }
-  })
-}
-
-test "free radii are listed after the points, in decimals" with scenarios {
-  input = """
-    given A = (0, 0)
-    circle c center A any radius
-    circle d center A same radius as c
-    given B = (1, 1)
-    circle e center B any radius over AB
-    claim A is on e
-    """
-
-  with_tool(() => {
-    run = run_command(each("", "--formulas"), input: input)
-    expect run.stdout.contains(
-      "  B = (1, 1), given\n  c has radius 0.83449, free\n  e has radius 42.5088, free\n\nClaims:\n"
-    )
   })
 }
 
@@ -446,72 +274,6 @@ test "free radii are rounded, even with formulas or in a try that can't be done"
   })
 }
 
-test "a claim that's false only when two free points are close together misses" with scenarios {
-  input = """
-    # The figure is tiny so that the rounded report is the same for any picks that miss.
-    given O = (0, 0)
-    given A = (0.05, 0)
-    given B = (0.04, 0)
-    circle c center O through A
-    point P anywhere on c
-    point Q anywhere on c
-    line PQ
-    circle d center P radius OB
-    point X where PQ meets d, nearer to Q
-    claim angle PXQ = 180
-    """
-
-  stdout = """
-    Figure 1: misses.
-
-    Points, to 0 places:
-      O = (0, 0), given
-      A = (0, 0), given
-      B = (0, 0), given
-      P = (0, 0), free
-      Q = (0, 0), free
-      X = (0, 0)
-
-    Claims:
-      angle PXQ = 180: misses. The first angle is 0 degrees, which is too narrow by about 180 degrees.
-
-    NOT CORRECT: the method misses in figure 1.
-
-    """
-
-  with_tool(() => {
-    expect run_command("--places 0", input: input) == CommandResult { exit_code: 1, stdout }
-  })
-}
-
-const one_figure_confirmed = """
-  Figure 1: confirmed exactly.
-
-  CORRECT: every claim is exactly true in every figure tried.
-
-  """
-
-test "what holds however free points are paired is confirmed" with scenarios {
-  input = """
-    given O = (0, 0)
-    given A = (5, 0)
-    given B = (-5, 0)
-    circle c center O through A
-    point P anywhere on c
-    point Q anywhere on c
-    point R anywhere between P and Q
-    point S anywhere off PQ
-    claim angle APB = angle AQB
-    claim angle OPQ = angle OQP
-    claim angle PRQ = 180
-    claim angle SPR = angle SPQ
-    """
-
-  with_tool(() => {
-    expect run_command("", input: input) == CommandResult { stdout: one_figure_confirmed }
-  })
-}
-
 test "the other options may be repeated, and the last value counts" with scenarios {
   with_tool(() => {
     expect run_command("--places 1 --places 2 triangle.txt").stdout.contains("C = (0.50, 0.87)")
@@ -542,71 +304,6 @@ test "everyday lengths give plain formulas" with scenarios {
       input = equilateral(end) + "claim AC = BC\n"
       expect run_command("--formulas", input: input) == CommandResult { stdout }
     }
-  })
-}
-
-test "a figure with seven roots, and none inside another, is judged" with scenarios {
-  var input = """
-    given O = (0, 0)
-    given P1 = (1, 0)
-    given H = (0, 2)
-    given G1 = (1, 1)
-    given G2 = (2, 1)
-    given G3 = (3, 2)
-    given G4 = (4, 1)
-    given G5 = (5, 2)
-    given G6 = (6, 1)
-    given G7 = (5, 4)
-    line OP1
-
-    """
-
-  for n in 1..=7 {
-    input.add("line OG{n}\ncircle c{n} center O through P{n}\n")
-    input.add("point Q{n} where c{n} meets OG{n}, upper\n")
-    if n < 7 {
-      input.add("line HQ{n}\npoint P{n + 1} where HQ{n} meets OP1\n")
-    }
-  }
-
-  input.add("claim OQ7 = OP7\nclaim OQ7 = 2\n")
-  stdout = """
-    Points, to 6 digits:
-      O = (0, 0), given
-      P1 = (1, 0), given
-      H = (0, 2), given
-      G1 = (1, 1), given
-      G2 = (2, 1), given
-      G3 = (3, 2), given
-      G4 = (4, 1), given
-      G5 = (5, 2), given
-      G6 = (6, 1), given
-      G7 = (5, 4), given
-      Q1 = (0.707107, 0.707107)
-      P2 = (1.09384, 0)
-      Q2 = (0.978357, 0.489178)
-      P3 = (1.29513, 0)
-      Q3 = (1.07762, 0.71841)
-      P4 = (1.68169, 0)
-      Q4 = (1.63147, 0.407869)
-      P5 = (2.04942, 0)
-      Q5 = (1.90284, 0.761136)
-      P6 = (3.07191, 0)
-      Q6 = (3.03011, 0.505019)
-      P7 = (4.05372, 0)
-      Q7 = (3.16542, 2.53234)
-
-    Claims:
-      OQ7 = OP7: confirmed exactly.
-      OQ7 = 2: misses. The first length is about 4.05372, which is too long by about 2.05372.
-
-    NOT CORRECT: 1 of 2 claims missed.
-
-    """
-
-  with_tool(() => {
-    expect run_command("", input: input) == CommandResult { exit_code: 1, stdout }
-    expect not run_command("--formulas", input: input).stdout.contains("Nested roots")
   })
 }
 
