@@ -80,6 +80,38 @@ test "a worksheet with no claim isn't called correct" with scenarios {
   })
 }
 
+test "with one try and no claim, the points are still listed" with scenarios {
+  input = equilateral("2, 0")
+  stdout = """
+    Points, to 6 digits:
+      A = (0, 0), given
+      B = (2, 0), given
+      C = (1, 1.73205)
+
+    NOT CHECKED: the worksheet has no claim.
+
+    """
+
+  with_tool(() => {
+    expect run_command("", input: input) == CommandResult { exit_code: 2, stdout }
+  })
+}
+
+test "with several tries and no claim, there's no report" with scenarios {
+  input = "given A = (0, 0)\ngiven B = (2, 0) or (3, 1)\n{samples.apex_steps}"
+  with_tool(() => {
+    expect run_command("", input: input) == refusal("the worksheet has no claim")
+  })
+}
+
+test "with one try, a step that can't be done gets no report" with scenarios {
+  input = equilateral("2, 0") + "point D where c meets d, left\nclaim AC = AD\n"
+  with_tool(() => {
+    expect run_command("", input: input)
+      == refusal("line 6: these two meet twice, and the choice fits both points equally well")
+  })
+}
+
 test "--places and --formulas may be repeated, and the last value counts" with scenarios {
   with_tool(() => {
     expect run_command("--places 1 --places 2 triangle.txt").stdout.contains("C = (0.50, 0.87)")

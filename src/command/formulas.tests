@@ -1,7 +1,7 @@
 // Tests of `--formulas`.
 import server/scenarios { CommandResult, run_command }
 import /src/main { with_tool }
-import /src/samples { equilateral }
+import /src/samples { equilateral, halvings }
 
 test "coordinates can be written exactly" with scenarios {
   with_tool(() => {
@@ -32,6 +32,33 @@ test "everyday lengths give plain formulas" with scenarios {
       input = equilateral(end) + "claim AC = BC\n"
       expect run_command("--formulas", input: input) == CommandResult { stdout }
     }
+  })
+}
+
+test "nested roots are named, and listed after the points" with scenarios {
+  input = halvings("(1, 1)", 3) + "claim angle PAB = 8 angle PV3B\n"
+  stdout = """
+    Points:
+      A = (0, 0), given
+      B = (1, 0), given
+      P = (1, 1), given
+      V1 = (-√2, 0)
+      V2 = (-√2 - r1, 0)
+      V3 = (-√2 - r1 - r2, 0)
+
+    Nested roots:
+      r1 = √(4 + 2√2)
+      r2 = √(8 + 4√2 + 2r1 + 2√2·r1)
+
+    Claims:
+      angle PAB = 8 angle PV3B: confirmed exactly.
+
+    CORRECT: every claim is exactly true in this figure.
+
+    """
+
+  with_tool(() => {
+    expect run_command("--formulas", input: input) == CommandResult { stdout }
   })
 }
 

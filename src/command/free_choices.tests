@@ -120,6 +120,48 @@ test "free radii are listed after the points, in decimals" with scenarios {
   })
 }
 
+test "a miss in a later try shows that try's points and radii" with scenarios {
+  input = """
+    given O = (0, 0)
+    given A = (5, 0)
+    given B = (4, 0)
+    circle c center O through A
+    point P anywhere on c
+    point Q anywhere on c
+    circle e center O any radius
+    circle f center A any radius over 1/2 OA
+    line PQ
+    circle d center P radius OB
+    point X where PQ meets d, nearer to Q
+    claim angle PXQ = 180
+
+    """
+
+  stdout = """
+    Figure 1: misses.
+
+    Points, to 6 digits:
+      O = (0, 0), given
+      A = (5, 0), given
+      B = (4, 0), given
+      P = (-4.62964, -1.8885), free
+      Q = (-4.60873, -1.93897), free
+      X = (-3.09863, -5.5839)
+      e has radius 4.03827, free
+      f has radius 35.8007, free
+
+    Claims:
+      angle PXQ = 180: misses. The first angle is 0 degrees, which is too narrow by about 180 degrees.
+
+    NOT CORRECT: the method misses in figure 1.
+
+    """
+
+  with_tool(() => {
+    expect run_command("", input: input) == CommandResult { exit_code: 1, stdout }
+  })
+}
+
 test "the school method bisects every angle, whatever its radii" with scenarios {
   input = """
     circle c center A any radius

@@ -23,6 +23,33 @@ test "a construction that's too deep names its line, and judges no claim" with s
   })
 }
 
+test "a figure that's too deep lists its points so far" with scenarios {
+  input = halvings("(1, 1)", 7) + "claim AB = 1\nclaim AB = 2\n"
+  stdout = """
+    Points, to 6 digits:
+      A = (0, 0), given
+      B = (1, 0), given
+      P = (1, 1), given
+      V1 = (-1.41421, 0)
+      V2 = (-4.02734, 0)
+      V3 = (-9.15317, 0)
+      V4 = (-19.3555, 0)
+      V5 = (-39.7355, 0)
+      V6 = (-80.4832, 0)
+
+    Claims:
+      AB = 1: undecided.
+      AB = 2: undecided.
+
+    UNDECIDED: line 18 needs square roots nested more than 6 deep. The construction may still be right.
+
+    """
+
+  with_tool(() => {
+    expect run_command("", input: input) == CommandResult { exit_code: 3, stdout }
+  })
+}
+
 test "a miss counts even if another figure is too deep" with scenarios {
   stdout = """
     Figure 1: undecided (line 18 needs square roots nested more than 6 deep).
@@ -67,6 +94,35 @@ test "a method that's too deep in one figure, and right in the other, is undecid
     run = run_command("", input: input)
     expect run.exit_code == 3 and run.stdout.ends_with(ending)
     expect run.stdout.contains(" deep).\nFigure 2: confirmed exactly.\n\nPoints, to 6 digits:\n")
+  })
+}
+
+test "the figure that's too deep is the one that's shown" with scenarios {
+  input = halvings("(0, 1) or (1, 1)", 7) + "claim angle PAB = 128 angle PV7B\n"
+  stdout = """
+    Figure 1: confirmed exactly.
+    Figure 2: undecided (line 18 needs square roots nested more than 6 deep).
+
+    Points, to 6 digits:
+      A = (0, 0), given
+      B = (1, 0), given
+      P = (1, 1), given
+      V1 = (-1.41421, 0)
+      V2 = (-4.02734, 0)
+      V3 = (-9.15317, 0)
+      V4 = (-19.3555, 0)
+      V5 = (-39.7355, 0)
+      V6 = (-80.4832, 0)
+
+    Claims:
+      angle PAB = 128 angle PV7B: undecided.
+
+    UNDECIDED: figure 2 couldn't be checked. The method may still be right.
+
+    """
+
+  with_tool(() => {
+    expect run_command("", input: input) == CommandResult { exit_code: 3, stdout }
   })
 }
 

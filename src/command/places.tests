@@ -43,6 +43,46 @@ test "each number after about is rounded, and claims are quoted as written" with
   })
 }
 
+test "only a gap that would round to zero keeps its six digits" with scenarios {
+  input = equilateral("2, 0") + """
+    point D where c meets d, not C
+    given E = (1, 1.732)
+    claim CD = 3.4641
+    claim C = E
+    claim AC is parallel to DB
+    claim AE is parallel to DB
+    claim AC is perpendicular to BC
+    claim E is the midpoint of AB
+    claim CC = 0.125
+
+    """
+
+  stdout = """
+    Points, to 2 places:
+      A = (0.00, 0.00), given
+      B = (2.00, 0.00), given
+      C = (1.00, 1.73)
+      D = (1.00, -1.73)
+      E = (1.00, 1.73), given
+
+    Claims:
+      CD = 3.4641: misses. The first length is about 3.46, which is too long by about 0.00000161514.
+      C = E: misses. The points are about 0.0000508076 apart.
+      AC is parallel to DB: confirmed exactly.
+      AE is parallel to DB: misses. The lines are about 0.000727781 degrees from parallel.
+      AC is perpendicular to BC: misses. The lines are about 30.00 degrees from a right angle.
+      E is the midpoint of AB: misses. E is about 1.73 from the midpoint.
+      CC = 0.125: misses. The first length is 0, which is too short by about 0.13.
+
+    NOT CORRECT: 6 of 7 claims missed.
+
+    """
+
+  with_tool(() => {
+    expect run_command("--places 2", input: input) == CommandResult { exit_code: 1, stdout }
+  })
+}
+
 test "with no places there's no decimal point, and large numbers are written in full"
     with scenarios {
   input = """
