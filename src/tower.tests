@@ -20,13 +20,11 @@ test "a root that the tower can already write isn't added again" {
 test "a simple root is found inside a nested one that came first" {
   var tower = Tower.new()
   six = tower.square_root(whole(6))
-  nested = tower.square_root(whole(5).plus(six.plus(six)))
-  expect tower.square_root(whole(2)).plus(tower.square_root(whole(3))) == nested
-  expect tower.radicands.size == 2
-
-  // That root was unnested as it was added, but this one can't be.
+  _ = tower.square_root(whole(2))
   inner = tower.square_root(whole(1).plus(six))
   outer = tower.square_root(tower.multiply(whole(5), tower.square(inner.plus(whole(1)))))
+  expect tower.nesting(inner) == 2 and tower.nesting(outer) == 3
+
   five = tower.square_root(whole(5))
   expect tower.multiply(five, inner.plus(whole(1))) == outer and tower.radicands.size == 4
 }
@@ -54,16 +52,14 @@ test "roots nest six deep, and no deeper" {
   expect tower.square_root(tower.square(x.plus(whole(1)))) == x.plus(whole(1))
 }
 
-test "roots that stand side by side aren't nested" {
-  var tower = Tower.new()
-  for n in 2..=30 { expect tower.nesting(tower.square_root(whole(n))) <= 1 }
-  expect tower.radicands.size == 10
-}
-
-test "two dozen unrelated roots are told apart, and the root of a product is found" {
-  var tower = Tower.new()
-  for n in 2..=90 { _ = tower.square_root(whole(n)) }
-  expect tower.radicands.size == 24
+// The next test asks for just one product's root, and this one for each as the tower grows.
+test "of the numbers up to 90, only the primes add a root, and none is nested" {
+  var tower = Tower.new(), primes = List<Int>()
+  for n in 2..=90 {
+    if primes.all(prime => n % prime != 0) { primes.push(n) }
+    expect tower.nesting(tower.square_root(whole(n))) <= 1
+    expect tower.radicands == primes.map(prime => whole(prime))
+  }
 
   product = tower.multiply(tower.square_root(whole(3 * 41)), tower.square_root(whole(89)))
   expect tower.square_root(whole(3 * 41 * 89)) == product and tower.radicands.size == 24
@@ -197,6 +193,14 @@ test "a root that needn't be nested isn't, whichever roots came first" (stretche
   }
 
   expect_no_small_squares(tower)
+}
+
+test "a root that's unnested has the same form as its parts, when those come later" {
+  var tower = Tower.new()
+  six = tower.square_root(whole(6))
+  sum = tower.square_root(whole(5).plus(six.plus(six)))
+  expect tower.square_root(whole(2)).plus(tower.square_root(whole(3))) == sum
+  expect tower.radicands.size == 2
 }
 
 test "an unnested root has a short radicand" {
