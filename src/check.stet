@@ -18,7 +18,14 @@ pub type Outcome {
 
 pub data Ruling { about: Claim, verdict: Verdict }
 
-pub type Conclusion = correct | incorrect | undecided | nothing_claimed
+// What a try, a figure or a whole worksheet comes to. The lowest rank is the worst. `not_checked`
+// means that a line can't be done, or that nothing is claimed.
+pub table Grade | rank: Int {
+  incorrect     | 0
+  not_checked   | 1
+  undecided     | 2
+  correct       | 3
+}
 
 pub fn check(sheet: Worksheet, attempt: Try = Try {}) -> Outcome {
   // Every claim gets a ruling, in order.
@@ -38,7 +45,7 @@ pub fn check(sheet: Worksheet, attempt: Try = Try {}) -> Outcome {
   claim fails == (figure.draw failed _ or rule_on failed _)
 
   // A construction whose roots nest too deeply is undecided.
-  claim (succeeds and result.conclusion() == :undecided)
+  claim (succeeds and result.grade() == :undecided)
     or not tower.Tower.square_root failed tower.TooDeeplyNested
 
   // Each verdict is the one that was reached for that claim, about this figure.
@@ -86,7 +93,7 @@ fn rule_on(drawn: Figure, about: Claim) -> Verdict {
   verdict.judge(drawn.tower, comparison)
 }
 
-pub fn Outcome.conclusion(self) -> Conclusion {
+pub fn Outcome.grade(self) -> Grade {
   // A construction is correct just when it claims something, and all of that is confirmed.
   claim (result == :correct)
     == (@rulings.size > 0 and every ruling in @rulings { ruling.verdict == :confirmed })
@@ -94,11 +101,12 @@ pub fn Outcome.conclusion(self) -> Conclusion {
   // It's marked wrong just when a claim has been shown to miss.
   claim (result == :incorrect) == any ruling in @rulings { ruling.verdict is :missed(_) }
   claim if @stopped is not none { result == :undecided }
+  claim (result == :not_checked) == (@stopped is none and @rulings.is_empty())
 
   if @rulings.any(ruling => ruling.verdict is :missed(_)) { return :incorrect }
   if @stopped is not none or @rulings.any(ruling => ruling.verdict is :undecided) {
     return :undecided
   }
 
-  if @rulings.is_empty() { :nothing_claimed } else { :correct }
+  if @rulings.is_empty() { :not_checked } else { :correct }
 }

@@ -6,14 +6,14 @@ import ./worksheet
 fn outcome_of(text: Str) -> Outcome { check(reader.read(text)) }
 
 test "a construction at the deepest level is judged" {
-  expect outcome_of(nested(6) + "claim BX6 = BY6").conclusion() == :correct
-  expect outcome_of(nested(6) + "claim BX6 = BY5").conclusion() == :incorrect
+  expect outcome_of(nested(6) + "claim BX6 = BY6").grade() == :correct
+  expect outcome_of(nested(6) + "claim BX6 = BY5").grade() == :incorrect
 }
 
 test "one level deeper it's undecided, whatever is claimed" {
   outcome = outcome_of(nested(7) + each("claim BX7 = BY7", "claim BX7 = 1", "claim AB = 2", ""))
   expect outcome.stopped == Stop { line: worksheet.SourceLine { number: 32 }, limit: :too_deep }
-  expect outcome.conclusion() == :undecided
+  expect outcome.grade() == :undecided
 }
 
 test "the spiral of square roots up to √18 needs no nested root" {
@@ -34,19 +34,19 @@ test "the spiral of square roots up to √18 needs no nested root" {
   }
 
   outcome = outcome_of(text + "claim OP18 = 3 OP2")
-  expect outcome.conclusion() == :correct and formula.definitions(outcome.drawn.tower).is_empty()
+  expect outcome.grade() == :correct and formula.definitions(outcome.drawn.tower).is_empty()
 }
 
 test "a claim that takes too much work is undecided, and hides no miss" {
   text = nested(0) + "claim AB = 1{"0".repeat(300_000)}\n"
-  expect outcome_of(text + "claim AB = 1").conclusion() == :undecided
-  expect outcome_of(text + "claim AB = 2").conclusion() == :incorrect
+  expect outcome_of(text + "claim AB = 1").grade() == :undecided
+  expect outcome_of(text + "claim AB = 2").grade() == :incorrect
 }
 
 test "a false claim on the line after a comment isn't overlooked" {
   line_break = each("\r", "\u{2028}")
   text = nested(0) + "claim AB = 1  # the base{line_break}claim AB = 2\n"
-  expect outcome_of(text).conclusion() == :incorrect
+  expect outcome_of(text).grade() == :incorrect
 }
 
 test "a modest figure with awkward coordinates gets an answer" {
@@ -81,7 +81,7 @@ test "a modest figure with awkward coordinates gets an answer" {
     claim MQ = MD
     """
 
-  expect outcome_of(text).conclusion() == :correct
+  expect outcome_of(text).grade() == :correct
 }
 
 test "a modest figure whose last point mixes eight roots gets an answer" {
@@ -121,7 +121,7 @@ test "a modest figure whose last point mixes eight roots gets an answer" {
     claim P14P18 = P14P8
     """
 
-  expect outcome_of(text).conclusion() == :correct
+  expect outcome_of(text).grade() == :correct
 }
 
 test "a point that's well off a line misses, in a modest figure with long numbers" {
@@ -172,8 +172,8 @@ test "a plain angle is judged in a very small figure" {
   set_time_limit(120s)
   side = "0.{"0".repeat(1500)}1"
   text = "given A = (0, 0)\ngiven B = ({side}, 0)\ngiven C = (0, {side})\n"
-  expect outcome_of(text + "claim angle ABC = 40").conclusion() == :incorrect
-  expect outcome_of(text + "claim angle ABC = 45").conclusion() == :correct
+  expect outcome_of(text + "claim angle ABC = 40").grade() == :incorrect
+  expect outcome_of(text + "claim angle ABC = 45").grade() == :correct
 }
 
 const triangle: [u8] = embed "../examples/triangle.txt"
@@ -182,7 +182,7 @@ const seventeen: [u8] = embed "../examples/seventeen.txt"
 const durer: [u8] = embed "../examples/durer.txt"
 
 test "the classical constructions are confirmed" {
-  expect outcome_of(each(triangle, pentagon, seventeen).utf8_lossy()).conclusion() == :correct
+  expect outcome_of(each(triangle, pentagon, seventeen).utf8_lossy()).grade() == :correct
 }
 
 test "the 17-gon's roots nest four deep" {
@@ -223,7 +223,7 @@ test "any triangle's angle bisectors meet in one point" (base: Up, x: Across, y:
       + "point P where AA2 meets BB2\npoint Q where BB2 meets CC2\n"
       + "claim P = Q\nclaim angle BAP = 1/2 angle BAC\n"
 
-  expect outcome_of(text).conclusion() == :correct
+  expect outcome_of(text).grade() == :correct
 }
 
 test "a damaged worksheet is checked or refused, and never crashes" (position: u16, new_byte: u8?) {

@@ -27,18 +27,11 @@ Options is cli.Cli {
 const not_checked = 2
 const output_lost = 4
 
-table exit_code(conclusion: check.Conclusion) -> u8 {
-  :correct         => 0
-  :incorrect       => 1
-  :nothing_claimed => not_checked
-  :undecided       => 3
-}
-
-table survey_exit_code(grade: method.Grade) -> u8 {
-  :confirmed  => 0
-  :misses     => 1
-  :impossible => not_checked
-  :undecided  => 3
+table exit_code(grade: check.Grade) -> u8 {
+  :correct     => 0
+  :incorrect   => 1
+  :not_checked => not_checked
+  :undecided   => 3
 }
 
 fn complain(code: u8, message: Str) -> u8 {
@@ -66,42 +59,37 @@ fn read_text(file: cli.File?) -> Text { io.reader_or_stdin(file?.path()).read_al
 // What a check comes to.
 data Answer { text: Text, code: u8 }
 
+// One try is graded just as several are. They differ in the report, and in what's refused without
+// one: several tries have nothing to say if there's no claim, and one try has nothing to add to the
+// message that a line can't be done.
 fn answer(sheet: Worksheet, style: report.Style) -> Answer {
-  // With one try in all, the exit code is its conclusion's.
-  claim if succeeds and sheet.has_one_try() {
-    any check.check(checked, _) returned outcome {
-      checked == sheet
-        and result.code == match outcome.conclusion() {
-          :correct => 0
-          :incorrect => 1
-          :nothing_claimed => 2
-          :undecided => 3
-        }
-    }
-  }
-
-  claim if sheet.has_one_try() { fails == check.check failed _ }
-
-  // With several, it's the worst figure's.
-  claim if succeeds and not sheet.has_one_try() {
+  // The exit code is the worst figure's.
+  claim if succeeds {
     any method.survey(surveyed) returned survey {
       surveyed == sheet
         and result.code == match survey.grade() {
-          :confirmed => 0
-          :misses => 1
-          :impossible => 2
+          :correct => 0
+          :incorrect => 1
+          :not_checked => 2
           :undecided => 3
         }
     }
   }
 
-  if sheet.has_one_try() {
-    outcome = check.check(sheet)
-    return Answer { text: report.text(outcome, style), code: exit_code(outcome.conclusion()) }
-  }
+  // Nothing else is refused.
+  claim fails == if sheet.has_one_try() { check.check failed _ } else { sheet.claims.is_empty() }
+
+  has_one_try = sheet.has_one_try()
+  if not has_one_try and sheet.claims.is_empty() { fail NoClaim { source: :worksheet } }
 
   survey = method.survey(sheet)
-  Answer { text: report.survey_text(survey, style), code: survey_exit_code(survey.grade()) }
+  text = match survey.worst() {
+    :impossible(impasse) if has_one_try => fail impasse
+    :judged(outcome) if has_one_try => report.text(outcome, style)
+    else => report.survey_text(survey, style)
+  }
+
+  Answer { text, code: exit_code(survey.grade()) }
 }
 
 fn main() -> u8 {

@@ -17,20 +17,20 @@ fn sheet_with(grades: [Grade]) -> Worksheet {
 }
 
 table place_for(grade: Grade) -> Text {
-  :misses     => "(2, 0)"
-  :impossible => "(0, 0)"
-  :undecided  => "(0, 1)"
-  :confirmed  => "(1, 0)"
+  :incorrect   => "(2, 0)"
+  :not_checked => "(0, 0)"
+  :undecided   => "(0, 1)"
+  :correct     => "(1, 0)"
 }
 
 test "each figure gets its own grade, and the first of the worst stands for them all" {
   set_time_limit(120s)
   for (grades, worst) in [
-    ([Grade.confirmed, :confirmed, :confirmed], 0),
-    ([Grade.confirmed, :undecided, :undecided], 1),
-    ([Grade.undecided, :confirmed, :impossible], 2),
-    ([Grade.impossible, :misses, :misses], 1),
-    ([Grade.undecided, :misses, :confirmed], 1),
+    ([Grade.correct, :correct, :correct], 0),
+    ([Grade.correct, :undecided, :undecided], 1),
+    ([Grade.undecided, :correct, :not_checked], 2),
+    ([Grade.not_checked, :incorrect, :incorrect], 1),
+    ([Grade.undecided, :incorrect, :correct], 1),
   ] {
     surveyed = survey(sheet_with(grades))
     expect surveyed.figures.map(trial => trial.grade()) == grades
@@ -76,8 +76,8 @@ test "a method that holds for only some free points passes in some tries, and so
       """,
   )
 
-  expect Set.of(grades_of(lines)) == Set.of([Grade.confirmed, :misses])
-  expect grade_of(lines) == :misses
+  expect Set.of(grades_of(lines)) == Set.of([Grade.correct, :incorrect])
+  expect grade_of(lines) == :incorrect
 }
 
 test "no try gives a free point a plain place" {
@@ -87,7 +87,7 @@ test "no try gives a free point a plain place" {
     "point P anywhere on c\npoint Q anywhere on c\nclaim {each("P = Q", "O is on PQ", "P = U")}",
   )
 
-  expect grades_of(lines).all(grade => grade == :misses)
+  expect grades_of(lines).all(grade => grade == :incorrect)
 }
 
 test "a figure is shown by its first try with its worst grade" {
@@ -102,7 +102,7 @@ test "a figure is shown by its first try with its worst grade" {
     claim angle AKP = 180
     """
 
-  expect grades_of(lines) == [:impossible, :impossible, :misses, :impossible, :confirmed]
+  expect grades_of(lines) == [:not_checked, :not_checked, :incorrect, :not_checked, :correct]
   :judged(shown) = survey(reader.read(round_start + lines)).figures[0] else panic("it misses")
   expect shown.drawn.attempt == Try { number: 2 }
 }
@@ -111,7 +111,7 @@ test "a free point on a circle needs no root, even if the radius would" {
   sheet = reader.read(
     samples.nested(6) + "circle e center U through X6\npoint P anywhere on e\nclaim UP = UX6"
   )
-  expect survey(sheet).grade() == :confirmed
+  expect survey(sheet).grade() == :correct
 }
 
 // Returns the grades of the tries at finding the middle of AB with these two circles.
@@ -135,13 +135,13 @@ fn midpoint_grades(length: Str, first_radius: Str, second_radius: Str) -> Set<Gr
 test "bisecting takes two equal radii over half of the segment, at any scale" {
   length = each("4", "0.000001", "3000000")
   (same, enough) = ("same radius as c", "any radius over 1/2 AB")
-  expect midpoint_grades(length, enough, same) == Set.of([Grade.confirmed])
+  expect midpoint_grades(length, enough, same) == Set.of([Grade.correct])
   for too_short in ["any radius", "any radius over 0.49 AB", "any radius over 0 AB"] {
-    expect midpoint_grades(length, too_short, same) == Set.of([Grade.confirmed, :impossible])
+    expect midpoint_grades(length, too_short, same) == Set.of([Grade.correct, :not_checked])
   }
 
   for unequal in [enough, "any radius"] {
-    expect midpoint_grades(length, unequal, unequal) == Set.of([Grade.misses, :impossible])
+    expect midpoint_grades(length, unequal, unequal) == Set.of([Grade.incorrect, :not_checked])
   }
 }
 
@@ -153,16 +153,16 @@ test "a free radius reaches past the farthest point, and falls short of the near
     claim angle OPF = 180
     """
 
-  expect Set.of(grades_of(lines)) == Set.of([Grade.confirmed, :misses])
+  expect Set.of(grades_of(lines)) == Set.of([Grade.correct, :incorrect])
 }
 
 test "a free radius needs no other point, and takes no roots from the others" {
   lone = "given A = (0, 0)\ncircle c center A any radius\npoint P anywhere on c\nclaim P is on c"
-  expect survey(reader.read(lone)).grade() == :confirmed
+  expect survey(reader.read(lone)).grade() == :correct
 
   deep = samples.nested(6)
     + "circle e center A any radius\npoint P where e meets AB, left\nclaim P is on e"
-  expect survey(reader.read(deep)).grade() == :confirmed
+  expect survey(reader.read(deep)).grade() == :correct
 }
 
 test "a child's steps don't move the problem's free choices" {

@@ -1,10 +1,10 @@
 // Words an outcome for a parent.
 import ./arithmetic { Number, TooMuchWork }
-import ./check { Outcome, Ruling }
+import ./check { Grade, Outcome, Ruling }
 import ./estimate { Estimate }
 import ./figure { Figure, Limit, Mark }
 import ./formula
-import ./method { Grade, Survey, Trial }
+import ./method { Survey, Trial }
 import ./rounding { Places }
 import ./tower { Tower, max_nesting }
 import ./verdict { Comparison, Miss }
@@ -25,7 +25,7 @@ pub fn text(outcome: Outcome, style: Style) -> Text {
   "{sections(outcome, style)}{last_line(outcome)}\n"
 }
 
-// The report on a worksheet with several tries.
+// The report on a worksheet with several tries, which has to claim something.
 pub fn survey_text(survey: Survey, style: Style) -> Text {
   // The style has no say in the last line.
   claim any survey_last_line(grade, number) returned line {
@@ -35,35 +35,38 @@ pub fn survey_text(survey: Survey, style: Style) -> Text {
   var summary = ""
   for index, trial in survey.figures { summary.add("Figure {index + 1}: {result_words(trial)}.\n") }
 
-  worst = survey.worst_figure()
-  details = match survey.figures[worst] {
-    :judged(outcome) if outcome.conclusion() == :correct => ""
+  details = match survey.worst() {
+    :judged(outcome) if outcome.grade() == :correct => ""
     :judged(outcome) => sections(outcome, style)
     :impossible(impasse) => figure_sections(impasse.drawn, style)
   }
 
-  "{summary}\n{details}{survey_last_line(survey.grade(), worst + 1)}\n"
+  "{summary}\n{details}{survey_last_line(survey.grade(), survey.worst_figure() + 1)}\n"
 }
 
 fn result_words(trial: Trial) -> Text {
+  words = grade_words(trial.grade())
   match trial {
-    :impossible(impasse) => "can't be done ({impasse.mistake.description()})"
-    :judged(outcome) => match outcome.conclusion() {
-      :incorrect => "misses"
-      :undecided => "undecided ({why_undecided(outcome)})"
-      :correct => "confirmed exactly"
-      :nothing_claimed => panic("a worksheet with no claim isn't surveyed")
-    }
+    :impossible(impasse) => "{words} ({impasse.mistake.description()})"
+    :judged(outcome) if outcome.grade() == :undecided => "{words} ({why_undecided(outcome)})"
+    :judged(_) => words
   }
+}
+
+table grade_words(grade: Grade) -> Text {
+  :correct     => "confirmed exactly"
+  :incorrect   => "misses"
+  :not_checked => "can't be done"
+  :undecided   => "undecided"
 }
 
 fn survey_last_line(grade: Grade, figure_number: Int) -> Text {
   match grade {
-    :misses => "NOT CORRECT: the method misses in figure {figure_number}."
-    :impossible => "NOT CHECKED: the method can't be done in figure {figure_number}."
+    :correct => "CORRECT: every claim is exactly true in every figure tried."
+    :incorrect => "NOT CORRECT: the method misses in figure {figure_number}."
+    :not_checked => "NOT CHECKED: the method can't be done in figure {figure_number}."
     :undecided =>
       "UNDECIDED: figure {figure_number} couldn't be checked. The method may still be right."
-    :confirmed => "CORRECT: every claim is exactly true in every figure tried."
   }
 }
 
@@ -218,14 +221,14 @@ fn first_size(tower: Tower, comparison: Comparison, size: Estimate, places: Plac
 }
 
 fn last_line(outcome: Outcome) -> Text {
-  match outcome.conclusion() {
+  match outcome.grade() {
     :correct => "CORRECT: every claim is exactly true in this figure."
     :incorrect => {
       misses = outcome.rulings.count(ruling => ruling.verdict is :missed(_))
       "NOT CORRECT: {misses} of {outcome.rulings.size.with_noun("claim", "claims")} missed."
     }
+    :not_checked => "NOT CHECKED: the worksheet has no claim."
     :undecided => "UNDECIDED: {why_undecided(outcome)}. The construction may still be right."
-    :nothing_claimed => "NOT CHECKED: the worksheet has no claim."
   }
 }
 
