@@ -1,1 +1,2 @@
 # The arithmetic uses only Python's standard library.
+# files: src/surds
