@@ -135,19 +135,41 @@ pub fn Tower.square_root(edit self, a: Number) -> Number {
     @is_depth_in_doubt and not fails TooDeeplyNested(_)
   }
 
+  (factor, radicand) = @take_out_square(a)
+  root = match Arithmetic.find_square_root(@radicands, radicand) {
+    some(found) => @abs(found)
+    none => @add_root(radicand)
+  }
+
+  @multiply(factor, root)
+}
+
+// Returns a positive f and a simpler r, so that `a` is f * f * r. Where it can, it leaves no root
+// in r, so that the root of r isn't nested.
+fn Tower.take_out_square(edit self, a: Number) -> (Number, Number) {
   unnested = @unnest(a) catch TooMuchWork(_) {
     // Nesting the root may be needless, but the claims can still be judged.
     @is_depth_in_doubt = true
     none
   }
 
-  (factor, radicand) = unnested else Arithmetic.pull_out_square(a)
-  if Arithmetic.find_square_root(@radicands, radicand) is some(found) {
-    return @multiply(factor, @abs(found))
-  }
+  unnested else Arithmetic.pull_out_square(a)
+}
 
+// If `a` has roots, but its own root needs none inside another, returns a positive f and a whole
+// number r, so that `a` is f * f * r. This is only tried where none of the roots in `a` is nested.
+fn Tower.unnest(self, a: Number) -> (Number, Number)? {
+  if @nesting(a) != 1 { return none }
+  (factor, whole) = try Arithmetic.unnest(@radicands, a)
+  (@abs(factor), whole)
+}
+
+// Returns the new root. The roots so far mustn't be able to write it.
+fn Tower.add_root(edit self, take radicand: Number) -> Number {
   depth = @nesting(radicand) + 1
   if depth > max_nesting {
+    // A figure that needs no nested root must never be called too deep. If a root was only nested
+    // because the work ran out, this may be such a figure, so the work is what's blamed.
     if @is_depth_in_doubt { fail TooMuchWork {} }
     fail TooDeeplyNested {}
   }
@@ -160,13 +182,5 @@ pub fn Tower.square_root(edit self, a: Number) -> Number {
 
   @radicands.push(radicand)
   @depths.push(depth)
-  @multiply(factor, Number { terms: [root] })
-}
-
-// If `a` has roots, but its own root needs none inside another, returns a positive f and a whole
-// number r, so that `a` is f * f * r. This is only tried where none of the roots in `a` is nested.
-fn Tower.unnest(self, a: Number) -> (Number, Number)? {
-  if @nesting(a) != 1 { return none }
-  (factor, whole) = try Arithmetic.unnest(@radicands, a)
-  (@abs(factor), whole)
+  Number { terms: [root] }
 }
