@@ -1,3 +1,4 @@
+import ./bands
 import ./reader
 import ./samples
 
@@ -168,7 +169,7 @@ test "a free radius needs no other point, and takes no roots from the others" {
 test "a child's steps don't move the problem's free choices" {
   problem = round_start + "point P anywhere off AB\ncircle d center P any radius\nclaim P = P\n"
   method = "\n\npoint Q anywhere on d\nline BA\ncircle e center Q any radius\n"
-  attempt = Try { number: each(0..worksheet.most_tries) }
+  attempt = Try { number: each(0..bands.most_tries) }
   alone = check.check(reader.read_with_problem(problem, ""), attempt).drawn
   answered = check.check(reader.read_with_problem(problem, method), attempt).drawn
   expect answered.marks[..5] == alone.marks and answered.circle("d") == alone.circle("d")

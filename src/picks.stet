@@ -1,32 +1,49 @@
-// Picks exact values for a worksheet's free choices, in the way that README.md describes.
+// Picks an exact value for each free choice, within the band that bands.stet gives it.
 //
 // A pick depends only on the try and on the steps above it, so a child's steps can't move a
 // problem's points. It's made with fractions alone, so it needs no new square root.
 import big { Integer }
 import random
 import ./arithmetic { Number }
+import ./bands { Band, Dealer, TryNumber }
 import ./estimate
 import ./geometry { Line, Point }
 import ./ratio { Ratio }
 import ./tower { Tower }
-import ./worksheet { TryNumber, band_count }
 
 // The numbers strictly between these two, which are in thousandths.
 data Span { low: Int, high: Int } where -20_000 <= low and low + 4 <= high <= 20_000
 
 fn span(low: Int, high: Int) -> Span { Span { low, high } }
 
-// What a choice allows is cut into five bands, and each of the first five tries takes another.
-//
-// `share` is the way from A to B, for a point between them. `along` and `aside` place a point off
-// AB, in lengths of AB. `half_tangent` is the tangent of half of a turn around a circle, and those
-// turns are 72° apart, give or take 18°, so that every quarter of the circle gets one.
-table Band | share: Span    | along: Span       | aside: Span       | half_tangent: Span {
-  first    | span(10, 100)  | span(-1500, -200) | span(-1500, -500) | span(-12_700, -4170)
-  second   | span(150, 400) | span(550, 900)    | span(-250, -20)   | span(-1170, -860)
-  third    | span(400, 600) | span(100, 450)    | span(500, 1000)   | span(-240, -80)
-  fourth   | span(600, 850) | span(1200, 2500)  | span(20, 250)     | span(420, 610)
-  fifth    | span(900, 990) | span(-2000, 3000) | span(3000, 8000)  | span(1640, 2410)
+// The way from A to B, for a point between them.
+table share_of(band: Band) -> Span {
+  :first  => span(10, 100)
+  :second => span(150, 400)
+  :third  => span(400, 600)
+  :fourth => span(600, 850)
+  :fifth  => span(900, 990)
+}
+
+// How far a point off AB is along that line and aside from it, in lengths of AB.
+data Offset { along: Span, aside: Span }
+
+table offset(band: Band) -> Offset {
+  :first  => Offset { along: span(-1500, -200), aside: span(-1500, -500) }
+  :second => Offset { along: span(550, 900), aside: span(-250, -20) }
+  :third  => Offset { along: span(100, 450), aside: span(500, 1000) }
+  :fourth => Offset { along: span(1200, 2500), aside: span(20, 250) }
+  :fifth  => Offset { along: span(-2000, 3000), aside: span(3000, 8000) }
+}
+
+// The tangent of half of a turn around a circle. Those turns are 72° apart, give or take 18°, so
+// that every quarter of the circle gets one.
+table half_tangent_of(band: Band) -> Span {
+  :first  => span(-12_700, -4170)
+  :second => span(-1170, -860)
+  :third  => span(-240, -80)
+  :fourth => span(420, 610)
+  :fifth  => span(1640, 2410)
 }
 
 // Which earlier point's distance from the center a radius is a multiple of.
@@ -51,40 +68,6 @@ table excess(band: Band) -> Span {
   :fifth  => span(5000, 20_000)
 }
 
-// The order in which each choice in turn takes the bands. If two choices kept in step, a method
-// could rely on it, so picks.tests says how these have to differ.
-const band_orders = [
-  [2, 1, 3, 0, 4],
-  [4, 3, 2, 1, 0],
-  [0, 2, 4, 3, 1],
-  [1, 4, 0, 2, 3],
-  [3, 0, 1, 4, 2],
-  [0, 1, 2, 3, 4],
-  [3, 0, 4, 2, 1],
-  [2, 3, 1, 4, 0],
-  [4, 2, 0, 1, 3],
-  [1, 4, 3, 0, 2],
-]
-
-// After the first five tries, each choice moves through its order in one of six ways, which is the
-// most that 25 tries can pair. Free points take these lanes in turn. Free radii all take the last,
-// so that their bands go together just as in the first five tries.
-const lane_count = 6
-const last_lane = lane_count - 1
-
-type Lane = Int where 0 <= it < lane_count
-
-// The later tries are the cells of a 5 by 5 grid that wraps around. Each lane cuts that into five
-// parallel lines with a slope of its own, so any two lines of different lanes cross in some try.
-fn place_in_order(try_number: TryNumber, lane: Lane) -> Size {
-  claim if try_number < 5 { result == try_number }
-
-  if try_number < band_count { return try_number }
-  cell = try_number - band_count
-  (row, column) = (cell / band_count, cell % band_count)
-  if lane == last_lane { row } else { (column + lane * row) % band_count }
-}
-
 // Where a free point may be. `spoke` leads from a circle's center to some point on it.
 pub type Region = between(Line) | off(Line) | on(center: Point, spoke: Point)
 
@@ -98,14 +81,9 @@ fn Surroundings.has(self, radius_squared: Number) -> Bool {
 
 type Denominator = Int where it >= 1000
 
-pub type Picker {
-  try_number: TryNumber,
-  choices_made: Size = 0,
-  points_made: Size = 0,  // This leaves out the choices that were radii.
-  last_prime: Denominator = 1000,
-}
+pub type Picker { dealer: Dealer, last_prime: Denominator = 1000 }
 
-pub fn Picker.new(try_number: TryNumber) -> Picker { Picker { try_number } }
+pub fn Picker.new(try_number: TryNumber) -> Picker { Picker { dealer: Dealer(try_number) } }
 
 // Returns a point of the region that isn't one of the earlier points.
 pub fn Picker.point(edit self, tower: Tower, region: Region, earlier: [Point]) -> Point {
@@ -132,18 +110,21 @@ pub fn Picker.point(edit self, tower: Tower, region: Region, earlier: [Point]) -
     }
   }
 
-  band = @next_band(@points_made % lane_count)
-  @points_made += 1
+  band = @dealer.deal_to_point()
   loop {
     candidate = match region {
-      :between(line) => line.at(tower, @fraction(band.share).number())
+      :between(line) => line.at(tower, @fraction(share_of(band)).number())
       :off(line) => {
-        foot = line.at(tower, @fraction(band.along).number())
+        foot = line.at(tower, @fraction(offset(band).along).number())
         foot.plus(
-          geometry.scaled(tower, line.direction.turned_left(), @fraction(band.aside).number())
+          geometry.scaled(
+            tower,
+            line.direction.turned_left(),
+            @fraction(offset(band).aside).number(),
+          )
         )
       }
-      :on(center, spoke) => center.plus(turned(tower, spoke, @fraction(band.half_tangent)))
+      :on(center, spoke) => center.plus(turned(tower, spoke, @fraction(half_tangent_of(band))))
     }
 
     if not earlier.has(candidate) { return candidate }
@@ -152,7 +133,7 @@ pub fn Picker.point(edit self, tower: Tower, region: Region, earlier: [Point]) -
 
 // Returns a step that's as long as a circle's free radius.
 pub fn Picker.any_spoke(edit self, tower: Tower, around: Surroundings) -> Point {
-  (landmark, multiples) = reach(@next_band(last_lane))
+  (landmark, multiples) = reach(@dealer.deal_to_radius())
   unit = Point { x: rough_distance(tower, around, landmark).number(), y: Number.from_int(0) }
   loop {
     candidate = geometry.scaled(tower, unit, @fraction(multiples).number())
@@ -174,7 +155,7 @@ pub fn Picker.spoke_over(
     }
   }
 
-  band = @next_band(last_lane)
+  band = @dealer.deal_to_radius()
   loop {
     candidate = geometry.scaled(tower, step, @fraction_over(least, band).number())
     if not around.has(geometry.dot(tower, candidate, candidate)) { return candidate }
@@ -216,13 +197,6 @@ fn turned(tower: Tower, step: Point, half_tangent: Ratio) -> Point {
     .plus(geometry.scaled(tower, step.turned_left(), sine.number()))
 }
 
-fn Picker.next_band(edit self, lane: Lane) -> Band {
-  order = band_orders[@choices_made % band_orders.size]
-  shift = @choices_made / band_orders.size
-  @choices_made += 1
-  Band.all[(order[place_in_order(@try_number, lane)] + shift) % band_count]
-}
-
 // Each fraction of a try has its own large prime below the line. So none is a plain fraction, and
 // no two are equal, or add up to one.
 fn Picker.fraction(edit self, within_span: Span) -> Ratio {
@@ -233,7 +207,7 @@ fn Picker.fraction(edit self, within_span: Span) -> Ratio {
   @last_prime = prime
   lowest = (within_span.low * prime).floor_div(1000) + 1
   highest = (within_span.high * prime).ceil_div(1000) - 1
-  var generator = random.stream(prime, @try_number)
+  var generator = random.stream(prime, @dealer.try_number)
   drawn = generator.between(lowest, highest - 1)
   numerator = if drawn % prime == 0 { drawn + 1 } else { drawn }
   Ratio { numerator: Integer.from_int(numerator), denominator: Integer.from_int(prime) }

@@ -1,26 +1,11 @@
+import ./bands { bands_of, dealer_after }
 import ./figure
 import ./geometry { cross, distance_squared, dot }
 import ./helpers { at, line_through }
 import ./reader
 import ./worksheet { Try, Worksheet }
 
-// Returns the bands that the first five tries give to the choice that has this many before it.
-fn bands_of(choices_made: Size) -> List<Int> {
-  List.filled_by(band_count, try_number => {
-    var picker = Picker { try_number, choices_made }
-    Int(picker.next_band(0))
-  })
-}
-
-test "every choice takes every band" (choices_made: u16) {
-  expect bands_of(choices_made).sorted() == [0, 1, 2, 3, 4]
-}
-
-test "any two of 50 choices come in both orders" {
-  for later in 0..50 {
-    for earlier in 0..later { expect bands_of(earlier) != bands_of(later) }
-  }
-}
+fn is_on_left(band: Int) -> Bool { offset(Band.all[band]).aside.low > 0 }
 
 test "any two of ten choices are on the same side in one try, and on opposite sides in another" {
   for later in 0..10 {
@@ -28,17 +13,11 @@ test "any two of ten choices are on the same side in one try, and on opposite si
       var are_together = Set<Bool>()
       for try_number, band in bands_of(earlier) {
         other = bands_of(later)[try_number]
-        _ = are_together.add((Band.all[band].aside.low > 0) == (Band.all[other].aside.low > 0))
+        _ = are_together.add(is_on_left(band) == is_on_left(other))
       }
 
       expect are_together.size == 2
     }
-  }
-}
-
-test "no two of the first five choices are in the same band in the first five tries" {
-  for try_number in 0..band_count {
-    expect Set.of(List.filled_by(5, choice => bands_of(choice)[try_number])).size == 5
   }
 }
 
@@ -70,7 +49,7 @@ test "a free point obeys its words exactly" (
   try_number: TryNumber,
   choices_made: u8,
 ) {
-  var tower = Tower.new(), picker = Picker { try_number, choices_made }
+  var tower = Tower.new(), picker = Picker { dealer: dealer_after(choices_made, try_number) }
   (a, b) = (from.point(edit tower), to.point(edit tower))
   base = Line.through(a, b) else return
 
@@ -88,7 +67,7 @@ test "a free point obeys its words exactly" (
 test "a free point steps around earlier points that are just where it would go" {
   base = line_through(at(0, 0), at(3, 4))
   region = each(Region.between(base), Region.off(base), Region.on(at(0, 0), at(3, 4)))
-  try_number = each(0..worksheet.most_tries)
+  try_number = each(0..bands.most_tries)
   var earlier = List<Point>()
   for _ in 0..3 {
     var picker = Picker(try_number)
@@ -107,7 +86,7 @@ test "a free radius is over its least length" (
   try_number: TryNumber,
   choices_made: u8,
 ) {
-  var tower = Tower.new(), picker = Picker { try_number, choices_made }
+  var tower = Tower.new(), picker = Picker { dealer: dealer_after(choices_made, try_number) }
   base = Line.through(from.point(edit tower), to.point(edit tower)) else return
   least = Ratio { numerator: Integer.from_int(sixteenths), denominator: Integer.from_int(16) }
   spoke = picker.spoke_over(tower, least, base.direction, nothing_around)
@@ -161,11 +140,11 @@ fn sheet_with(kinds: [Kind], in_problem: Size) -> Worksheet {
 fn band_at(kind: Kind, point: Point) -> Size {
   tower = Tower.new()
   (measure, spans) = match kind {
-    :between => (point.x, Band.all.map(band => band.share))
-    :off => (point.y, Band.all.map(band => band.aside))
+    :between => (point.x, Band.all.map(band => share_of(band)))
+    :off => (point.y, Band.all.map(band => offset(band).aside))
     else => (
       tower.divide(point.y, point.x.plus(Number.from_int(1))),
-      Band.all.map(band => band.half_tangent),
+      Band.all.map(band => half_tangent_of(band)),
     )
   }
 
@@ -186,14 +165,14 @@ fn expect_every_pair(kinds: [Kind], in_problem: Size) {
   var tries = List<List<Size>>()
   for number in 0..sheet.tries_per_figure() {
     drawn = figure.draw(sheet.steps, Try { number }).0
-    var bands = List<Size>()
-    for index, kind in points { bands.push(band_at(kind, drawn.marks[2 + index].position)) }
-    tries.push(bands)
+    var taken = List<Size>()
+    for index, kind in points { taken.push(band_at(kind, drawn.marks[2 + index].position)) }
+    tries.push(taken)
   }
 
   for later in 0..min(points.size, 6) {
     for earlier in 0..later {
-      expect Set.of(tries.map(bands => (bands[earlier], bands[later]))).size == 25
+      expect Set.of(tries.map(taken => (taken[earlier], taken[later]))).size == 25
     }
   }
 }

@@ -1,16 +1,9 @@
 // What the child wrote down, after any problem that was set. README.md describes the wording, and
 // reader.stet reads it.
+import ./bands { TryNumber }
 import ./ratio { Ratio }
 
 pub data Worksheet { steps: List<Step>, claims: List<Claim> }
-
-// What a free choice allows is cut into this many bands, and a figure's first tries take one each.
-pub const band_count = 5
-
-// With two or more free points, one more try follows for each pair of bands.
-pub const most_tries = band_count + band_count * band_count
-
-pub type TryNumber = Int where 0 <= it < most_tries
 
 // One drawing of a worksheet. Figures are counted from 0, and so are each figure's tries.
 pub data Try { figure: Size = 0, number: TryNumber = 0 }
@@ -42,8 +35,10 @@ pub fn Worksheet.tries_per_figure(self) -> Size {
       1
     }
 
-  if @steps.count(step => step.action is :free_point(_, _)) >= 2 { return most_tries }
-  if @steps.any(step => step.action.is_free()) { band_count } else { 1 }
+  bands.tries_needed(
+    free_points: @steps.count(step => step.action is :free_point(_, _)),
+    free_radii: @steps.count(step => step.action is :circle(_, _, radius) and radius.is_free()),
+  )
 }
 
 pub fn Worksheet.has_one_try(self) -> Bool {
@@ -82,14 +77,6 @@ pub type Action =
   | circle(name: Text, center: Text, Radius)
   | point(name: Text, Meeting)
   | free_point(name: Text, Anywhere)
-
-fn Action.is_free(self) -> Bool {
-  match self {
-    :free_point(_, _) => true
-    :circle(_, _, radius) => radius.is_free()
-    :given(_, _) | :line(_) | :point(_, _) => false
-  }
-}
 
 pub type Radius =
   | length(Segment)
