@@ -4,7 +4,7 @@ import ./arithmetic { Arithmetic, Number }
 import ./figure { Figure }
 import ./geometry { Point }
 import ./ratio { Ratio }
-import ./verdict { Comparison }
+import ./verdict { Comparison, Quantity }
 import ./worksheet { Length, Opening, Segment, Statement }
 
 // The claim speaks of the direction from one point to another, but they're the same point.
@@ -17,9 +17,10 @@ pub fn comparison(drawn: Figure, statement: Statement) -> Comparison {
     :parallel(first, second) => :angles(slant(drawn, first, second), Angle.degrees(Ratio.whole(0)))
     :perpendicular(first, second) =>
       :angles(slant(drawn, first, second), Angle.degrees(Ratio.whole(90)))
-    :same_point(start, end) => against_zero(drawn.length_squared(Segment { start, end }))
+    :same_point(start, end) =>
+      Quantity.length(drawn.length_squared(Segment { start, end })).against_zero()
     :midpoint(point, segment) =>
-      against_zero(squared_from_middle(drawn, drawn.position(point), segment))
+      Quantity.length(squared_from_middle(drawn, drawn.position(point), segment)).against_zero()
     :on_line(point, segment) => height_above(drawn, drawn.position(point), segment)
     :on_circle(point, name) => {
       circle = drawn.circle(name)
@@ -27,10 +28,6 @@ pub fn comparison(drawn: Figure, statement: Statement) -> Comparison {
       :lengths(from_center, circle.radius_squared)
     }
   }
-}
-
-fn against_zero(take distance_squared: Number) -> Comparison {
-  :lengths(distance_squared, Number.from_int(0))
 }
 
 fn squared_from_middle(drawn: Figure, point: Point, segment: Segment) -> Number {

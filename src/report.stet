@@ -7,7 +7,7 @@ import ./formula
 import ./method { Survey, Trial }
 import ./rounding { Places }
 import ./tower { Tower, max_nesting }
-import ./verdict { Comparison, Miss }
+import ./verdict { Comparison, Miss, Quantity }
 import ./worksheet { Statement }
 
 // How coordinates are written.
@@ -133,8 +133,8 @@ fn free_radius(drawn: Figure, name: Str, places: Places?) -> Text {
 
 fn length(tower: Tower, squared: Number, places: Places?) -> Text {
   match places {
-    some(count) => rounding.length(tower, squared, count).size_text()
-    none => estimate.sharpen(bits => tower.root_bounds(squared, bits)).size_text()
+    some(count) => rounding.size(tower, :length(squared), count).size_text()
+    none => Quantity.length(squared).measure(tower).size_text()
   }
 }
 
@@ -213,7 +213,7 @@ fn size_clause(tower: Tower, miss: Miss, places: Places?, unit: Str) -> Text {
 
 fn first_size(tower: Tower, comparison: Comparison, size: Estimate, places: Places?) -> Text {
   count = places else return size.size_text()
-  rounded = rounding.first_quantity(tower, comparison, count) catch TooMuchWork(_) {
+  rounded = rounding.size(tower, comparison.first(), count) catch TooMuchWork(_) {
     return size.size_text()
   }
 

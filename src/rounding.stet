@@ -1,11 +1,11 @@
 // Rounds a number to so many decimal places, from its true value. Bounds settle any number but one
 // that's exactly halfway, which takes an exact calculation.
 import big { Integer }
-import ./angle { Angle }
+import ./angle
 import ./arithmetic { Arithmetic, Bounds, Number, TooMuchWork }
 import ./ratio { Ratio }
 import ./tower { Tower }
-import ./verdict { Comparison }
+import ./verdict { Comparison, Quantity }
 
 pub type Places = Int where 0 <= it <= 12, "has to be a whole number from 0 to 12"
 
@@ -44,16 +44,8 @@ pub fn coordinate(tower: Tower, number: Number, places: Places) -> Rounded {
   Rounded { units, places }
 }
 
-pub fn length(tower: Tower, squared: Number, places: Places) -> Rounded {
-  gap(tower, :lengths(squared, Number.from_int(0)), places)
-}
-
-pub fn first_quantity(tower: Tower, comparison: Comparison, places: Places) -> Rounded {
-  match comparison {
-    :lengths(first, _) => length(tower, first, places)
-    :angles(first, _) => gap(tower, :angles(first, Angle.degrees(Ratio.whole(0))), places)
-    :height(_, _) => gap(tower, comparison, places)
-  }
+pub fn size(tower: Tower, take quantity: Quantity, places: Places) -> Rounded {
+  gap(tower, quantity.against_zero(), places)
 }
 
 // Rounds the first quantity less the second.
@@ -62,13 +54,13 @@ pub fn gap(tower: Tower, comparison: Comparison, places: Places) -> Rounded {
   // halfway.
   claim if succeeds {
     result.places == places
-      and (is_gap failed _
+      and (gap_equals failed _
         or any verdict.gap_bounds(roots, compared, bits) returned bounds {
           roots == tower
             and compared == comparison
             and all_round_to(result.units, places, bounds, bits)
         }
-        or any is_gap(roots, compared, value) returned true {
+        or any gap_equals(roots, compared, value) returned true {
           roots == tower and compared == comparison and is_half_inside(result.units, places, value)
         })
   }
@@ -76,14 +68,14 @@ pub fn gap(tower: Tower, comparison: Comparison, places: Places) -> Rounded {
   units = round(
     places,
     bits => verdict.gap_bounds(tower, comparison, bits),
-    value => is_gap(tower, comparison, value),
+    value => gap_equals(tower, comparison, value),
   )
 
   Rounded { units, places }
 }
 
 // Says whether the gap is exactly this value, which has to have the gap's sign.
-fn is_gap(tower: Tower, comparison: Comparison, value: Ratio) -> Bool {
+fn gap_equals(tower: Tower, comparison: Comparison, value: Ratio) -> Bool {
   squared = tower.square(value.number())
   match comparison {
     :lengths(first, second) => {

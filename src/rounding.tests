@@ -39,8 +39,8 @@ test "a decimal with one place too many rounds by its last digit" (digits: i32, 
 
 test "two lengths' sum isn't taken for their gap" {
   lengths = Comparison.lengths(Number.from_int(9), Number.from_int(1))
-  expect is_gap(Tower.new(), lengths, written("2"))
-  expect not is_gap(Tower.new(), lengths, written("4"))
+  expect gap_equals(Tower.new(), lengths, written("2"))
+  expect not gap_equals(Tower.new(), lengths, written("4"))
 }
 
 test "a height that's exactly halfway is rounded, and one that's a hair less goes the other way" {

@@ -3,12 +3,19 @@
 import ./angle { Angle }
 import ./arithmetic { Arithmetic, Bounds, Number, TooMuchWork }
 import ./estimate { Estimate }
+import ./ratio { Ratio }
 import ./tower { Tower }
 
 pub type Comparison =
   | lengths(Number, Number)  // Each is given by its square.
   | angles(Angle, Angle)
   | height(area: Number, base_squared: Number)  // A parallelogram's, which is compared with zero.
+
+// A length, an angle or a height by itself, held just as a Comparison holds it.
+pub type Quantity =
+  | length(squared: Number)
+  | angle(Angle)
+  | height(area: Number, base_squared: Number)
 
 pub type Verdict = confirmed | missed(Miss) | undecided
 
@@ -36,14 +43,16 @@ pub fn judge(tower: Tower, comparison: Comparison) -> Verdict {
   claim if result is :missed(miss) { not is_within(0, miss.gap.bounds) }
 
   // Those bounds are on the first quantity less the second.
-  claim if result is :missed(miss) { is_gap(tower, comparison, miss.gap.bits, miss.gap.bounds) }
+  claim if result is :missed(miss) {
+    are_gap_bounds(tower, comparison, miss.gap.bits, miss.gap.bounds)
+  }
 
   // A miss keeps the quantities that were judged, for the report to round.
   claim if result is :missed(miss) { miss.comparison == comparison }
 
   // The size that's shown beside them is the first quantity's.
   claim if result is :missed(miss) and miss.first is :about(size) {
-    is_first(tower, comparison, size.bits, size.bounds)
+    are_first_bounds(tower, comparison, size.bits, size.bounds)
   }
 
   // Equal quantities are never marked wrong, so long as the bounds on them hold: it takes bounds
@@ -64,7 +73,7 @@ pub fn judge(tower: Tower, comparison: Comparison) -> Verdict {
     }
 
     gap = estimate.sharpen(bits => gap_bounds(tower, comparison, bits))
-    first = measure_first(tower, comparison) catch TooMuchWork(_) { Amount.too_much_work }
+    first = amount_of(tower, comparison.first()) catch TooMuchWork(_) { Amount.too_much_work }
     Verdict.missed(Miss { comparison, gap, first })
   } catch TooMuchWork(_) {
     :undecided
@@ -99,7 +108,7 @@ pub fn gap_bounds(tower: Tower, comparison: Comparison, bits: Size) -> Bounds {
 }
 
 // Says whether the arithmetic gave these bounds for the first quantity, times 2^bits.
-spec fn is_first(tower: Tower, comparison: Comparison, bits: Size, bounds: Bounds) -> Bool {
+spec fn are_first_bounds(tower: Tower, comparison: Comparison, bits: Size, bounds: Bounds) -> Bool {
   match comparison {
     :lengths(first, _) => Arithmetic.root_bounds(tower.radicands, first, bits) returned bounds
     :angles(first, _) => Angle.bounds(first, tower, bits) returned bounds
@@ -108,7 +117,12 @@ spec fn is_first(tower: Tower, comparison: Comparison, bits: Size, bounds: Bound
   }
 }
 
-spec fn is_second(tower: Tower, comparison: Comparison, bits: Size, bounds: Bounds) -> Bool {
+spec fn are_second_bounds(
+  tower: Tower,
+  comparison: Comparison,
+  bits: Size,
+  bounds: Bounds,
+) -> Bool {
   match comparison {
     :lengths(_, second) => Arithmetic.root_bounds(tower.radicands, second, bits) returned bounds
     :angles(_, second) => Angle.bounds(second, tower, bits) returned bounds
@@ -116,11 +130,11 @@ spec fn is_second(tower: Tower, comparison: Comparison, bits: Size, bounds: Boun
   }
 }
 
-spec fn is_gap(tower: Tower, comparison: Comparison, bits: Size, gap: Bounds) -> Bool {
+spec fn are_gap_bounds(tower: Tower, comparison: Comparison, bits: Size, gap: Bounds) -> Bool {
   any a: Bounds {
     any b: Bounds {
-      is_first(tower, comparison, bits, a)
-        and is_second(tower, comparison, bits, b)
+      are_first_bounds(tower, comparison, bits, a)
+        and are_second_bounds(tower, comparison, bits, b)
         and gap.low.value() == a.low.value() - b.high.value()
         and gap.high.value() == a.high.value() - b.low.value()
     }
@@ -130,8 +144,8 @@ spec fn is_gap(tower: Tower, comparison: Comparison, bits: Size, gap: Bounds) ->
 spec fn were_seen_apart(tower: Tower, comparison: Comparison, bits: Size) -> Bool {
   any a: Bounds {
     any b: Bounds {
-      is_first(tower, comparison, bits, a)
-        and is_second(tower, comparison, bits, b)
+      are_first_bounds(tower, comparison, bits, a)
+        and are_second_bounds(tower, comparison, bits, b)
         and (a.high.value() < b.low.value() or b.high.value() < a.low.value())
     }
   }
@@ -150,13 +164,40 @@ fn difference(a: Bounds, b: Bounds) -> Bounds {
   Bounds { low: a.low.sub(b.high), high: a.high.sub(b.low) }
 }
 
-fn measure_first(tower: Tower, comparison: Comparison) -> Amount {
-  match comparison {
-    :lengths(first, _) if first.is_zero() => :zero
-    :lengths(first, _) => :about(estimate.sharpen(bits => tower.root_bounds(first, bits)))
-    :angles(first, _) if first.is_zero(tower) => :zero
-    :angles(first, _) => :about(estimate.sharpen(bits => first.bounds(tower, bits)))
-    :height(area, base_squared) =>
-      :about(estimate.sharpen(bits => tower.quotient_bounds(area, base_squared, bits)))
+pub fn Comparison.first(self) -> Quantity {
+  match self {
+    :lengths(first, _) => :length(first)
+    :angles(first, _) => :angle(first)
+    :height(area, base_squared) => :height(area, base_squared)
   }
+}
+
+// Returns the comparison whose gap is the quantity itself.
+pub fn Quantity.against_zero(take self) -> Comparison {
+  match take self {
+    :length(squared) => :lengths(squared, Number.from_int(0))
+    :angle(opening) => :angles(opening, Angle.degrees(Ratio.whole(0)))
+    :height(area, base_squared) => :height(area, base_squared)
+  }
+}
+
+fn amount_of(tower: Tower, quantity: Quantity) -> Amount {
+  if quantity.is_zero(tower) { :zero } else { :about(quantity.measure(tower)) }
+}
+
+fn Quantity.is_zero(self, tower: Tower) -> Bool {
+  match self {
+    :length(squared) => squared.is_zero()
+    :angle(opening) => opening.is_zero(tower)
+    :height(area, _) => area.is_zero()
+  }
+}
+
+// The quantity can't be zero.
+pub fn Quantity.measure(self, tower: Tower) -> Estimate {
+  estimate.sharpen(bits => match self {
+    :length(squared) => tower.root_bounds(squared, bits)
+    :angle(opening) => opening.bounds(tower, bits)
+    :height(area, base_squared) => tower.quotient_bounds(area, base_squared, bits)
+  })
 }
