@@ -1,13 +1,13 @@
 // Words an outcome for a parent.
 import ./arithmetic { Number, TooMuchWork }
 import ./check { Grade, Outcome, Ruling }
-import ./estimate { Estimate }
+import ./decimal
 import ./figure { Figure, Limit, Mark }
 import ./formula
 import ./method { Survey, Trial }
 import ./rounding { Places }
 import ./tower { Tower, max_nesting }
-import ./verdict { Comparison, Miss, Quantity }
+import ./verdict { Miss }
 import ./worksheet { Statement }
 
 // How coordinates are written.
@@ -84,7 +84,7 @@ fn figure_sections(drawn: Figure, style: Style) -> Text {
   lines =
     points(drawn, style) + drawn.free_circles.map(name => free_radius(drawn, name, style.places))
   match style.notation {
-    :decimals => section("Points, to {precision(style.places)}", lines)
+    :decimals => section("Points, to {decimal.precision(style.places)}", lines)
     :formulas => section("Points", lines) + section("Nested roots", nested_roots(drawn))
   }
 }
@@ -96,10 +96,6 @@ fn nested_roots(drawn: Figure) -> List<Text> {
   )
 
   if is_needed { formula.definitions(drawn.tower) } else { [] }
-}
-
-fn precision(places: Places?) -> Text {
-  places?.with_noun("place", "places") else "{estimate.shown_digits} digits"
 }
 
 fn points(drawn: Figure, style: Style) -> List<Text> {
@@ -124,18 +120,11 @@ fn points(drawn: Figure, style: Style) -> List<Text> {
 
 fn free_radius(drawn: Figure, name: Str, places: Places?) -> Text {
   squared = drawn.circle(name).radius_squared
-  radius = length(drawn.tower, squared, places) catch TooMuchWork(_) {
+  radius = decimal.size(drawn.tower, :length(squared), places) catch TooMuchWork(_) {
     return "{name} has a radius that's too much work to write in decimals, free"
   }
 
   "{name} has radius {radius}, free"
-}
-
-fn length(tower: Tower, squared: Number, places: Places?) -> Text {
-  match places {
-    some(count) => rounding.size(tower, :length(squared), count).size_text()
-    none => Quantity.length(squared).measure(tower).size_text()
-  }
 }
 
 fn located(tower: Tower, mark: Mark, style: Style) -> Text {
@@ -150,8 +139,7 @@ fn located(tower: Tower, mark: Mark, style: Style) -> Text {
 
 fn coordinate(tower: Tower, number: Number, style: Style) -> Text {
   match style.notation {
-    :decimals if style.places is some(places) => rounding.coordinate(tower, number, places).text()
-    :decimals => estimate.decimal(tower, number)
+    :decimals => decimal.coordinate(tower, number, style.places)
     :formulas => formula.text(tower, number)
   }
 }
@@ -168,7 +156,7 @@ fn ruling_line(ruling: Ruling, outcome: Outcome, places: Places?) -> Text {
 }
 
 fn how_far(tower: Tower, statement: Statement, miss: Miss, places: Places?) -> Text {
-  gap = "about {gap_size(tower, miss, places)}"
+  gap = "about {decimal.gap(tower, miss, places)}"
   match statement {
     :equal_lengths(_, _) => {
       way = if miss.gap.is_positive() { "long" } else { "short" }
@@ -189,35 +177,13 @@ fn how_far(tower: Tower, statement: Statement, miss: Miss, places: Places?) -> T
   }
 }
 
-// A miss is never shown as zero, so one that would round to that keeps its six digits.
-fn gap_size(tower: Tower, miss: Miss, places: Places?) -> Text {
-  claim Estimate.size_text(miss.gap) returned result
-    or any rounding.Rounded.size_text(rounded) returned written {
-      written == result and rounded.units.value() != 0
-    }
-
-  six_digits = miss.gap.size_text()
-  count = places else return six_digits
-  rounded = rounding.gap(tower, miss.comparison, count) catch TooMuchWork(_) { return six_digits }
-  if rounded.units.is_zero() { six_digits } else { rounded.size_text() }
-}
-
 // Returns words such as "about 60 degrees, which is ".
 fn size_clause(tower: Tower, miss: Miss, places: Places?, unit: Str) -> Text {
   match miss.first {
     :zero => "0{unit}, which is "
-    :about(size) => "about {first_size(tower, miss.comparison, size, places)}{unit}, which is "
+    :about(size) => "about {decimal.first(tower, miss.comparison, size, places)}{unit}, which is "
     :too_much_work => ""
   }
-}
-
-fn first_size(tower: Tower, comparison: Comparison, size: Estimate, places: Places?) -> Text {
-  count = places else return size.size_text()
-  rounded = rounding.size(tower, comparison.first(), count) catch TooMuchWork(_) {
-    return size.size_text()
-  }
-
-  rounded.size_text()
 }
 
 fn last_line(outcome: Outcome) -> Text {
