@@ -12,9 +12,8 @@ pub type Figure {
   pub readonly attempt: Try,
   pub readonly tower: Tower = Tower.new(),
   pub readonly marks: List<Mark> = [],
-  pub readonly free_circles: List<Text> = [],  // These have a radius that the checker picked.
-  curves: Map<Text, Curve> = Map(),
-  spokes: Map<Text, Point> = Map(),  // For each circle, a step that's as long as its radius.
+  pub readonly circles: Map<Text, DrawnCircle> = Map(),
+  lines: Map<Text, Line> = Map(),
   picker: Picker,
 }
 
@@ -22,6 +21,12 @@ pub type Figure {
 pub data Mark { name: Text, position: Point, origin: Origin }
 
 pub type Origin = given | free | constructed
+
+pub data DrawnCircle {
+  shape: Circle,
+  spoke: Point,   // This step is as long as the radius, which it gives with no square root.
+  is_free: Bool,  // The checker picked the radius.
+}
 
 // Why the checker couldn't go on. Neither is the child's fault.
 pub type Limit = too_deep | too_much_work
@@ -88,13 +93,12 @@ pub fn Figure.position(self, name: Str) -> read Point {
   mark.position
 }
 
-fn Figure.curve(self, name: Str) -> read Curve {
-  @curves.get(name) else panic("the reader checks each name")
+pub fn Figure.circle(self, name: Str) -> read DrawnCircle {
+  @circles.get(name) else panic("the reader checks each name")
 }
 
-pub fn Figure.circle(self, name: Str) -> read Circle {
-  :circle(circle) = @curve(name) else panic("only a circle has a lower-case name")
-  circle
+fn Figure.curve(self, name: Str) -> Curve {
+  if @lines.get(name) is some(line) { :line(line) } else { :circle(@circle(name).shape) }
 }
 
 pub fn Figure.length_squared(self, segment: Segment) -> Number {
@@ -155,13 +159,15 @@ fn Figure.carry_out(edit self, action: Action) {
       position = Point { x: place.x.number(), y: place.y.number() }
       @marks.push(Mark { name, position, origin: :given })
     }
-    :line(segment) => @curves[segment.name()] = :line(@line_through(segment))
+    :line(segment) => @lines[segment.name()] = @line_through(segment)
     :circle(name, center, radius) => {
       spoke = @spoke_for(center, radius)
-      radius_squared = geometry.dot(@tower, spoke, spoke)
-      @curves[name] = :circle(Circle { center: @position(center), radius_squared })
-      @spokes[name] = spoke
-      if radius.is_free() { @free_circles.push(name) }
+      shape = Circle {
+        center: @position(center),
+        radius_squared: geometry.dot(@tower, spoke, spoke),
+      }
+
+      @circles[name] = DrawnCircle { shape, spoke, is_free: radius.is_free() }
     }
     :point(name, meeting) => {
       position = @meet(meeting)
@@ -178,10 +184,6 @@ fn Figure.line_through(self, segment: Segment) -> Line {
   Line.through(@position(segment.start), @position(segment.end)) else fail Obstacle.no_line
 }
 
-fn Figure.spoke(self, circle: Str) -> read Point {
-  @spokes.get(circle) else panic("the reader checks each name")
-}
-
 fn Figure.spoke_for(edit self, center: Str, radius: Radius) -> Point {
   claim if succeeds and radius is :over(factor, segment) {
     any Figure.step_along(_, ends) returned some(step) {
@@ -191,7 +193,7 @@ fn Figure.spoke_for(edit self, center: Str, radius: Radius) -> Point {
 
   match radius {
     :length(segment) => @step_along(segment) else fail Obstacle.no_radius
-    :same_as(circle) => @spoke(circle)
+    :same_as(circle) => @circle(circle).spoke
     :free => @picker.any_spoke(@tower, @surroundings(center))
     :over(factor, segment) => {
       step = @step_along(segment) else fail Obstacle.no_length
@@ -210,7 +212,7 @@ fn Figure.surroundings(self, center: Str) -> Surroundings {
     distances_squared: @marks.map(
       mark => geometry.distance_squared(@tower, @position(center), mark.position)
     ),
-    radii_squared: @spokes.map((name, _) => @circle(name).radius_squared),
+    radii_squared: @circles.map((_, circle) => circle.shape.radius_squared),
   }
 }
 
@@ -226,7 +228,10 @@ fn Figure.region(self, anywhere: Anywhere) -> Region {
   match anywhere {
     :between(segment) => :between(@line_through(segment))
     :off(segment) => :off(@line_through(segment))
-    :on(name) => :on(@circle(name).center, @spoke(name))
+    :on(name) => {
+      circle = @circle(name)
+      :on(circle.shape.center, circle.spoke)
+    }
   }
 }
 

@@ -23,7 +23,7 @@ pub fn comparison(drawn: Figure, statement: Statement) -> Comparison {
       Quantity.length(squared_from_middle(drawn, drawn.position(point), segment)).against_zero()
     :on_line(point, segment) => height_above(drawn, drawn.position(point), segment)
     :on_circle(point, name) => {
-      circle = drawn.circle(name)
+      circle = drawn.circle(name).shape
       from_center = geometry.distance_squared(drawn.tower, circle.center, drawn.position(point))
       :lengths(from_center, circle.radius_squared)
     }

@@ -199,7 +199,9 @@ test "the first five tries keep their free points and radii" {
   for number in 0..5 {
     drawn = figure.draw(sheet.steps, Try { number }).0
     numbers = drawn.marks[2..].map(mark => mark.position.x)
-      + drawn.free_circles.map(name => drawn.circle(name).radius_squared)
+      + drawn.circles.values()
+        .filter(circle => circle.is_free)
+        .map(circle => circle.shape.radius_squared)
     picked.push(numbers.map(exact => estimate.decimal(drawn.tower, exact)).join(" "))
   }
 

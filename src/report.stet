@@ -4,6 +4,7 @@ import ./check { Grade, Outcome, Ruling }
 import ./decimal
 import ./figure { Figure, Limit, Mark }
 import ./formula
+import ./geometry { Circle }
 import ./method { Survey, Trial }
 import ./rounding { Places }
 import ./tower { Tower, max_nesting }
@@ -81,8 +82,13 @@ fn section(title: Str, lines: [Text]) -> Text {
 }
 
 fn figure_sections(drawn: Figure, style: Style) -> Text {
-  lines =
-    points(drawn, style) + drawn.free_circles.map(name => free_radius(drawn, name, style.places))
+  var lines = points(drawn, style)
+  for name, circle in drawn.circles {
+    if circle.is_free {
+      lines.push(free_radius(drawn.tower, name, circle.shape, style.places))
+    }
+  }
+
   match style.notation {
     :decimals => section("Points, to {decimal.precision(style.places)}", lines)
     :formulas => section("Points", lines) + section("Nested roots", nested_roots(drawn))
@@ -118,9 +124,8 @@ fn points(drawn: Figure, style: Style) -> List<Text> {
   lines
 }
 
-fn free_radius(drawn: Figure, name: Str, places: Places?) -> Text {
-  squared = drawn.circle(name).radius_squared
-  radius = decimal.size(drawn.tower, :length(squared), places) catch TooMuchWork(_) {
+fn free_radius(tower: Tower, name: Str, circle: Circle, places: Places?) -> Text {
+  radius = decimal.size(tower, :length(circle.radius_squared), places) catch TooMuchWork(_) {
     return "{name} has a radius that's too much work to write in decimals, free"
   }
 
