@@ -32,6 +32,8 @@ pub fn survey(sheet: Worksheet) -> Survey {
     invariant figures.size == index
     invariant if index == 0 { check.check never failed }
     invariant if index == 1 and sheet.has_one_try() { is_only_trial(sheet, figures[0]) }
+    invariant sheet.claims.is_empty()
+      or every trial in figures { (trial.grade() == :not_checked) == (trial is :impossible(_)) }
     invariant every done, trial in figures {
       if trial.grade() == :correct { is_correct_in(sheet, done) }
     }
@@ -66,6 +68,7 @@ spec fn is_correct_in_try(sheet: Worksheet, figure: Size, number: Size) -> Bool 
 fn worst_try(sheet: Worksheet, figure: Size) -> Trial {
   claim if result.grade() == :correct { is_correct_in(sheet, figure) }
   claim if sheet.tries_per_figure() == 1 { is_only_trial(sheet, result) }
+  claim sheet.claims.is_empty() or (result.grade() == :not_checked) == (result is :impossible(_))
 
   // It's one of this figure's tries, and none of them is worse.
   claim any run(tried, attempt) returned trial {
