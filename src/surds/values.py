@@ -1,19 +1,14 @@
 """How a number is held. A value is either a Fraction or a Surd."""
+from collections import namedtuple
 from fractions import Fraction
-from typing import NamedTuple
 
 ZERO = Fraction(0)
 ONE = Fraction(1)
 HALF = Fraction(1, 2)
 MINUS_ONE = Fraction(-1)
 
-
-class Surd(NamedTuple):
-    """plain + times * root. Both parts use only earlier roots, and `times` isn't zero."""
-
-    root: int
-    plain: "Fraction | Surd"
-    times: "Fraction | Surd"
+# plain + times * root. Both parts are values that use only earlier roots, and `times` isn't zero.
+Surd = namedtuple("Surd", "root plain times")
 
 
 def surd(root, plain, times):
