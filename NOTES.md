@@ -25,8 +25,6 @@ Reading:
   circle. A line may be drawn again, and AB and BA are the same line.
 - A problem's claims may use a name from any line of either file. They're read last, so a mistake in
   one is reported only once the other lines have none.
-- A problem with no claim, or a worksheet with several tries and no claim, is refused on standard
-  error, with no report.
 
 Steps and claims:
 - A step can only cross lines that were drawn. A claim may speak of any two points' line or length.
@@ -54,6 +52,8 @@ Depth and work:
 - If one claim is too much work, the others are still judged, and a miss among them still counts.
 
 The report:
+- A problem with no claim is refused on standard error, with no report. So is a worksheet that has
+  several tries and no claim, or that has one try and a line that can't be done.
 - A miss is reported without its first quantity's size, if only that is too much work to measure.
 - A try that can't be done lists its free radii so far, and with `--formulas` its nested roots, if
   any of its points needs one.

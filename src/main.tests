@@ -24,6 +24,22 @@ pub fn refusal(message: Str) -> CommandResult {
   CommandResult { exit_code: 2, stderr: "compass: {message}\n" }
 }
 
+const readme: [u8] = embed "../README.md"
+const durer: [u8] = embed "../examples/durer.txt"
+
+fn is_in_readme(text: Str) -> Bool {
+  indented = text.lines().map(line => if line.is_empty() { "" } else { "    {line}" })
+  readme.contains("\n\n{indented.join("\n")}\n\n")
+}
+
+test "README.md shows a whole worksheet, and its whole report" with scenarios {
+  input = durer.utf8_lossy()
+  with_tool(() => {
+    run = run_command("", input: input)
+    expect run.exit_code == 1 and is_in_readme(input) and is_in_readme(run.stdout)
+  })
+}
+
 test "a worksheet is read from a file or from standard input" with scenarios {
   stdout = """
     Points, to 6 digits:
