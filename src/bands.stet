@@ -3,7 +3,6 @@
 //
 // Each choice has an order of the five bands, and the first five tries go through it. In the 25
 // later tries, the choice's lane says which place of its order to use.
-import arrays
 
 // What a free choice allows is cut into these.
 pub type Band = first | second | third | fourth | fifth
@@ -44,7 +43,7 @@ pub fn Dealer.deal_to_radius(edit self) -> Band {
 }
 
 fn Dealer.next_band(self, lane: Lane) -> Band {
-  order_of(@points_dealt + @radii_dealt)[place_in_order(@try_number, lane)]
+  band_in_order(@points_dealt + @radii_dealt, place_in_order(@try_number, lane))
 }
 
 // The orders of the first ten choices. If two choices kept in step, a method could rely on it, so:
@@ -66,12 +65,12 @@ const first_orders = [
   [1, 4, 3, 0, 2],
 ]
 
-// Returns the order of the choice that has this many before it. Each time that the rows run out,
-// they're used again with every band moved on by one. That gives 50 different orders, where the
-// eleventh choice would otherwise keep in step with the first.
-fn order_of(choice: Size) -> [Band; 5] {
+// Looks up a place in the order of the choice that has this many before it. Each time that the rows
+// run out, they're used again with every band moved on by one. That gives 50 different orders,
+// where the eleventh choice would otherwise keep in step with the first.
+fn band_in_order(choice: Size, place: Size) -> Band {
   (round, row) = (choice / first_orders.size, choice % first_orders.size)
-  arrays.map(first_orders[row], band => Band.all[(band + round) % band_count])
+  Band.all[(first_orders[row][place] + round) % band_count]
 }
 
 // Six is the most lanes that 25 tries can pair.
